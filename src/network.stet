@@ -1,0 +1,79 @@
+// A building's fiber network: its cables and splitters, and how they're spliced together.
+import ./colors { Coat, Color }
+import ./splices { Splices }
+
+pub type ApartmentId = index of Network.apartments
+pub type CableId = index of Network.cables
+pub type EnclosureId = index of Network.enclosures
+pub type SplitterId = index of Network.splitters
+
+// Where a cable ends. One that was cut off or abandoned ends nowhere.
+pub type Place = incoming | enclosure(EnclosureId) | apartment(ApartmentId) | nowhere
+
+// Fibers that are numbered together, from 1. A splitter's legs count as fibers.
+pub type Group = tube(CableId, Size) | input(SplitterId) | outputs(SplitterId)
+
+pub data Fiber { group: Group, number: Size }
+
+// A cable's two ends are in different places, so the place tells which end of the fiber this is.
+pub data End { fiber: Fiber, place: Place }
+
+// Something that has fiber ends in an enclosure.
+pub type Part = cable(CableId) | splitter(SplitterId)
+
+pub data Tube { color: Color, coats: List<Coat> }
+pub data Cable { name: Text, from: Place, to: Place, tubes: List<Tube> }
+pub data Splitter { name: Text, outputs: Size }
+pub data Enclosure { name: Text, location: Text, parts: List<Part> = [] }
+pub data Apartment { name: Text, cables: List<CableId> = [] }
+
+pub data Network {
+  building: Text = "",
+  apartments: List<Apartment> = [],
+  cables: List<Cable> = [],
+  enclosures: List<Enclosure> = [],
+  splitters: List<Splitter> = [],
+  splices: Splices = Splices.new(),
+  broken: Set<Fiber> = Set(),
+}
+
+pub fn Cable.far_end(self, near: Place) -> Place {
+  if near == @from { @to } else { @from }
+}
+
+pub fn Group.part(self) -> Part {
+  match self {
+    :tube(cable, _) => :cable(cable)
+    :input(splitter) | :outputs(splitter) => :splitter(splitter)
+  }
+}
+
+pub fn Network.groups(self, part: Part) -> List<Group> {
+  match part {
+    :cable(id) => List.filled_by(@cables[id].tubes.size, tube => Group.tube(id, tube))
+    :splitter(id) => [:input(id), :outputs(id)]
+  }
+}
+
+pub fn Network.fiber_count(self, group: Group) -> Size {
+  match group {
+    :tube(cable, tube) => @cables[cable].tubes[tube].coats.size
+    :input(_) => 1
+    :outputs(splitter) => @splitters[splitter].outputs
+  }
+}
+
+pub fn Network.fibers(self, part: Part) -> List<Fiber> {
+  @groups(part)
+    .flat_map(group => List.filled_by(@fiber_count(group), at => Fiber { group, number: at + 1 }))
+}
+
+test "a splitter's fibers are its input and then its outputs" {
+  network = Network { splitters: [Splitter { name: "S", outputs: 2 }] }
+  id = SplitterId.at(network.splitters, 0)
+  expect network.fibers(:splitter(id)) == [
+    Fiber { group: :input(id), number: 1 },
+    Fiber { group: :outputs(id), number: 1 },
+    Fiber { group: :outputs(id), number: 2 },
+  ]
+}
