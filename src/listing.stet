@@ -2,9 +2,14 @@
 import unicode
 import ./colors { Coat }
 import ./network {
-  Apartment, ApartmentId, Cable, CableId, Enclosure, EnclosureId, Network, Place, Tube,
+  Apartment, ApartmentId, Cable, CableId, Enclosure, EnclosureId, End, Fiber, Network, Place,
+  Splitter, SplitterId, Tube,
 }
+import ./references { fiber_name }
 import ./sections { Line, Section }
+
+// No standard for passive optical networks splits a line further than this.
+const max_outputs = 256
 
 // The keys of the maps come from `unicode.name_key`, so that names match whatever their case.
 type Reader {
@@ -12,6 +17,7 @@ type Reader {
   apartments: Map<Text, ApartmentId> = Map(),
   cables: Map<Text, CableId> = Map(),
   enclosures: Map<Text, EnclosureId> = Map(),
+  splitters: Map<(EnclosureId, Text), SplitterId> = Map(),
 }
 
 // Sections can come in any order, so each kind is read before those that refer to it.
@@ -25,6 +31,10 @@ pub fn parse(text: Str) -> Network {
 
   for section in all {
     if section.kind is :cable { reader.add_cable(section) }
+  }
+
+  for section in all {
+    if section.kind is :enclosure { reader.fill_enclosure(section) }
   }
 
   reader.network
@@ -78,11 +88,93 @@ fn Reader.add_cable(edit self, section: Section) {
   for line in section.body {
     match line.words[0] {
       "tube" => @network.cables[id].tubes.push(parse_tube(line))
-      else => fail line.mistake("expected tube, since this is under a cable")
+      "broken" => {}
+      else => fail line.mistake("expected tube or broken, since this is under a cable")
     }
   }
 
   if @network.cables[id].tubes.is_empty() { fail heading.mistake("{name} has no tubes") }
+  for line in section.body {
+    if line.words[0] == "broken" { @add_break(id, line) }
+  }
+}
+
+fn Reader.add_break(edit self, cable: CableId, line: Line) {
+  usage = "expected: broken TUBE.FIBERS"
+  [_, reference] = line.words else fail line.mistake(usage)
+  (tube, some(fibers)) = reference.cut('.') else fail line.mistake(usage)
+  @network.broken.extend(references.cable_fibers(@network, line, cable, tube, fibers))
+}
+
+fn Reader.fill_enclosure(edit self, section: Section) {
+  id = @enclosures[unicode.name_key(section.heading.words[1])]
+  for line in section.body {
+    match line.words[0] {
+      "splitter" => @add_splitter(id, line)
+      "splice" => {}
+      else => fail line.mistake("expected splice or splitter, since this is under an enclosure")
+    }
+  }
+
+  for line in section.body {
+    if line.words[0] == "splice" { @add_splices(id, line) }
+  }
+}
+
+fn Reader.add_splitter(edit self, enclosure: EnclosureId, line: Line) {
+  usage = "expected: splitter NAME 1:OUTPUTS, with 2 to {max_outputs} outputs"
+  [_, name, ratio] = line.words else fail line.mistake(usage)
+  outputs = ratio.strip_prefix("1:")?.to_int() else fail line.mistake(usage)
+  if not 2 <= outputs <= max_outputs { fail line.mistake(usage) }
+  key = (enclosure, checked_key(line, name))
+  if @splitters.has(key) {
+    fail line.mistake("there's already a splitter named {name} here")
+  }
+
+  @network.splitters.push(Splitter { name, outputs })
+  id = SplitterId.at(@network.splitters, @network.splitters.size - 1)
+  @splitters[key] = id
+  @network.enclosures[enclosure].parts.push(:splitter(id))
+}
+
+fn Reader.add_splices(edit self, enclosure: EnclosureId, line: Line) {
+  [_, first, "to", second] = line.words else fail line.mistake("expected: splice FIBERS to FIBERS")
+  these = @fibers_in(enclosure, line, first)
+  those = @fibers_in(enclosure, line, second)
+  if these.size != those.size {
+    fail line.mistake(
+      "{first} is {these.size.with_noun("fiber", "fibers")}, but {second} is {those.size}"
+    )
+  }
+
+  place = Place.enclosure(enclosure)
+  for at, fiber in these {
+    @network.splices.join(End { fiber, place }, End { fiber: those[at], place }) catch refusal {
+      fail line.mistake(match refusal {
+        :same_end(end) => "{fiber_name(@network, end.fiber)} can't be spliced to itself"
+        :taken(end, mate) => "{fiber_name(@network, end.fiber)} is already spliced to {fiber_name(@network, mate.fiber)}"
+      })
+    }
+  }
+}
+
+fn Reader.fibers_in(self, enclosure: EnclosureId, line: Line, reference: Str) -> List<Fiber> {
+  here = @network.enclosures[enclosure]
+  match reference.split('.').list() {
+    [name, tube, fibers] => {
+      id = @cables.get(unicode.name_key(name))
+        else fail line.mistake("there's no cable named {name}")
+      if not here.parts.has(:cable(id)) { fail line.mistake("{name} doesn't end in {here.name}") }
+      references.cable_fibers(@network, line, id, tube, fibers)
+    }
+    [name, legs] => {
+      id = @splitters.get((enclosure, unicode.name_key(name))) else fail line.mistake(
+        "{here.name} has no splitter {name}; for a cable, write CABLE.TUBE.FIBERS"
+      )
+      references.splitter_fibers(@network, line, id, legs)
+    }
+    else => fail line.mistake("expected CABLE.TUBE.FIBERS or SPLITTER.LEGS, not {reference}")
+  }
 }
 
 // An apartment is added when a cable first names it.

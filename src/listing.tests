@@ -53,3 +53,64 @@ test "mistakes in cables" {
   expect mistake_in("{cable};splice a b").starts_with("2: expected tube")
   expect mistake_in("{cable};tube red {each(-1, 0, 25)}").starts_with("2: the color code covers")
 }
+
+// The next line is line 9, in the enclosure.
+const box = "cable a from incoming to box;tube blue 4;tube red red red;cable b from box to nowhere;tube white 4;tube white 4;enclosure box;splitter S 1:4"
+
+fn splices_after(lines: Str) -> List<Text> {
+  net = parse("{box};{lines}".replace(";", "\n"))
+  names =
+    net.splices.mates.map((end, mate) => (fiber_name(net, end.fiber), fiber_name(net, mate.fiber)))
+  names.filter(((one, other)) => one < other).map(((one, other)) => "{one} {other}")
+}
+
+test "splices by number, color and range" {
+  expect splices_after("splice a.1.green to s.in") == ["S.in a.blue.3"]
+  expect splices_after("splice S.3-4 to b.2.1-2") == ["S.3 b.2.1", "S.4 b.2.2"]
+  expect splices_after("splice a.blue.1-2 to b.1.4-3") == ["a.blue.1 b.1.4", "a.blue.2 b.1.3"]
+  expect splices_after("splice T.in to S.1;splitter T 1:2") == ["S.1 T.in"]
+}
+
+test "a fiber end can't be spliced twice" {
+  expect mistake_in("{box};splice a.1.1-3 to b.1.1-3;splice S.in to A.blue.orange")
+    == "10: a.blue.2 is already spliced to b.1.2"
+  expect mistake_in("{box};splice a.1.1-2 to a.1.2-3")
+    == "9: a.blue.2 is already spliced to a.blue.1"
+  expect mistake_in("{box};splice S.1 to S.1") == "9: S.1 can't be spliced to itself"
+}
+
+test "a fiber's two ends are spliced separately, and each enclosure names its own splitters" {
+  inside = "splitter S 1:2;splice c.1.1 to S.1"
+  expect mistake_in("cable c from x to y;tube red 1;enclosure x;{inside};enclosure y;{inside}")
+    == "no mistake"
+}
+
+test "mistakes in enclosures" {
+  cases = [
+    ("tube red 1", "9: expected splice or splitter, since this is under an enclosure"),
+    ("splitter s 1:2", "9: there's already a splitter named s here"),
+    ("splice S.1 S.2", "9: expected: splice FIBERS to FIBERS"),
+    ("splice a.1.1-2 to S.1", "9: a.1.1-2 is 2 fibers, but S.1 is 1"),
+    ("splice z.1.1 to S.1", "9: there's no cable named z"),
+    ("splice a.1 to S.1", "9: box has no splitter a; for a cable, write CABLE.TUBE.FIBERS"),
+    ("splice a to S.1", "9: expected CABLE.TUBE.FIBERS or SPLITTER.LEGS, not a"),
+    ("splice a.green.1 to S.1", "9: a has no green tube"),
+    ("splice b.white.1 to S.1", "9: b has more than one white tube, so give its number"),
+    ("splice a.red.red to S.1", "9: a.red has more than one red fiber, so give its number"),
+    ("splice a.3.1 to S.1", `9: there's no tube "3": they're numbered from 1 to 2`),
+    ("splice a.1.0 to S.1", `9: there's no fiber "0": they're numbered from 1 to 4`),
+    ("splice a.1.1 to S.1-5", `9: there's no output "5": they're numbered from 1 to 4`),
+    ("enclosure other;splice a.1.1 to a.1.2", "10: a doesn't end in other"),
+  ]
+  for (lines, message) in cases { expect mistake_in("{box};{lines}") == message }
+  for ratio in ["8", "2:8", "1:1", "1:257"] {
+    expect mistake_in("{box};splitter T {ratio}").starts_with("9: expected: splitter NAME")
+  }
+}
+
+test "broken fibers" {
+  net = parse("cable c from incoming to nowhere\nbroken red.2-3\ntube red 4")
+  expect net.broken.map(fiber => fiber_name(net, fiber)) == ["c.red.2", "c.red.3"]
+  expect mistake_in("cable c from incoming to nowhere;tube red 4;broken 2")
+    == "3: expected: broken TUBE.FIBERS"
+}
