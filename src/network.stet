@@ -38,6 +38,8 @@ pub data Network {
 }
 
 pub fn Cable.far_end(self, near: Place) -> Place {
+  require near == @from or near == @to
+
   if near == @from { @to } else { @from }
 }
 

@@ -4,12 +4,15 @@ import ./network { End }
 pub type Splices { pub readonly mates: Map<End, End> }
   // A splice joins two different ends, and is the same splice from either of them.
   claim every end, mate in @mates { end != mate and @mates.get(mate) == end }
+  claim every end, mate in @mates { end.place == mate.place }
 
 pub type Refusal = same_end(End) | taken(end: End, mate: End)
 
 pub fn Splices.new() -> Splices { Splices { mates: Map() } }
 
 pub fn Splices.join(edit self, a: End, b: End) {
+  require a.place == b.place
+
   claim succeeds == (a != b and not (old @mates).has(a) and not (old @mates).has(b))
   claim if succeeds { @mates.get(a) == b } else { identical(self, old self) }
   claim every other: End {

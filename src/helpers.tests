@@ -1,0 +1,16 @@
+import ./listing
+import ./network { Network }
+
+// Reads a listing whose lines may be separated by semicolons.
+pub fn network_of(lines: Str) -> Network { listing.parse(lines.replace(";", "\n")) }
+
+// One enclosure with no splices yet. Lines that are added go inside it.
+pub const box = """
+  cable street from incoming to box; tube blue 4; tube orange 4
+  cable a from box to apartment A; tube white 4
+  cable b from apartment B to box; tube white 4
+  cable stub from box to nowhere; tube red 1
+  enclosure box; splitter S 1:4; splitter T 1:2
+  """
+
+pub fn box_with(lines: Str) -> Network { network_of("{box};{lines}") }
