@@ -1,5 +1,6 @@
 import ./listing
-import ./network { Network }
+import ./network { EnclosureId, End, Network }
+import ./references { fiber_name }
 
 // Reads a listing whose lines may be separated by semicolons.
 pub fn network_of(lines: Str) -> Network { listing.parse(lines.replace(";", "\n")) }
@@ -14,3 +15,12 @@ pub const box = """
   """
 
 pub fn box_with(lines: Str) -> Network { network_of("{box};{lines}") }
+
+pub fn first_enclosure(net: Network) -> EnclosureId { EnclosureId.at(net.enclosures, 0) }
+
+// Finds a fiber's end in the first enclosure.
+pub fn end_named(net: Network, name: Str) -> End {
+  fibers = net.enclosures[0].parts.flat_map(part => net.fibers(part))
+  fiber = fibers.first_where(each => fiber_name(net, each) == name) else panic("no such fiber")
+  End { fiber, place: :enclosure(first_enclosure(net)) }
+}
