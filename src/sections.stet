@@ -9,6 +9,14 @@ pub data Section { kind: Kind, heading: Line, body: List<Line> = [] }
 
 pub fn Line.mistake(self, message: Str) -> Mistake { Mistake { line_number: @number, message } }
 
+pub fn decode(source: [u8]) -> Str {
+  source.utf8() else {
+    at = source.split('\n').list().find_where(line => line.utf8() is none)
+      else panic("a newline is never part of a longer character")
+    fail Mistake { line_number: at + 1, message: "this isn't UTF-8 text" }
+  }
+}
+
 pub fn split(text: Str) -> List<Section> {
   var sections = List<Section>()
   for at, source in text.trim_prefix("\u{feff}").lines() {

@@ -1,0 +1,40 @@
+// The text that's printed: a line for each apartment, with its path or where that stops.
+import unicode
+import ./network { ApartmentId, Network }
+import ./references { fiber_name, place_name }
+import ./survey { Survey }
+import ./tracing { Trace }
+
+pub fn describe(survey: Survey) -> Text {
+  apartments = survey.net.apartments
+  var rows = List<List<Text>>(), served = 0
+  for id: ApartmentId, apartment in survey.net.apartments {
+    is_served = survey.is_served(id)
+    if is_served { served += 1 }
+    path = describe_trace(survey.net, most_telling(survey.traces(id)))
+    rows.push([apartment.name, if is_served { "served" } else { "NOT SERVED" }, path])
+  }
+
+  total = apartments.size.with_noun("apartment", "apartments")
+  unicode.format_table(rows, [:left, :left, :left]) + "{served} of {total} served\n"
+}
+
+// Returns the first trace that reaches the line, or else the one that gets furthest.
+fn most_telling(traces: [Trace]) -> Trace {
+  traces.min_by(each => (each.stop != :incoming, -each.path.size, each.stop != :broken))
+    else panic("every apartment has a fiber")
+}
+
+fn describe_trace(net: Network, found: Trace) -> Text {
+  path = found.path.map(end => fiber_name(net, end.fiber)).join(" < ")
+  match found.stop {
+    :incoming => "{path} < incoming line"
+    :broken => "{path}, which is broken"
+    :unspliced(place) if found.path.last()?.fiber.group is some(:outputs(_)) =>
+      "{path}, whose splitter's input isn't spliced in {place_name(net, place)}"
+    :unspliced(place) => "{path}, which isn't spliced in {place_name(net, place)}"
+    :dead_end(place) => "{path}, which comes from {place_name(net, place)}"
+    :backwards => "{path}, so that splitter is backwards"
+    :circle => "{path}, and round in a circle"
+  }
+}
