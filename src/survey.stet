@@ -17,6 +17,7 @@ pub type Survey {
   leads: List<Lead> = [],
   leads_of: Map<ApartmentId, List<Size>> = Map(),
   leads_through: Map<Fiber, List<Size>> = Map(),
+  outlets: Set<End> = Set(),
 }
   claim every lead in @leads { is_sound(@net, lead) }
   claim every apartment, positions in @leads_of {
@@ -57,6 +58,7 @@ pub fn Survey.new(take net: Network) -> Survey {
 fn Survey.add_lead(edit self, apartment: ApartmentId, start: Fiber) {
   found = tracing.trace_back(@net, End { fiber: start, place: :apartment(apartment) })
   fibers = fibers_on(found.path)
+  @outlets.extend(found.path)
   at = @leads.size
   @leads.push(Lead { apartment, trace: found })
   @leads_of.get_or_insert(apartment, []).push(at)
@@ -78,6 +80,9 @@ fn fibers_on(path: [End]) -> List<Fiber> {
 pub fn Survey.traces(self, apartment: ApartmentId) -> List<Trace> {
   @leads_of[apartment].map(at => @leads[at].trace)
 }
+
+// Whether an apartment's light comes out at this end, or would if the path were whole.
+pub fn Survey.is_outlet(self, end: End) -> Bool { @outlets.has(end) }
 
 pub fn Survey.is_served(self, apartment: ApartmentId) -> Bool {
   claim if result {
