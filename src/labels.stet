@@ -1,0 +1,59 @@
+// The words on a sheet.
+import unicode
+import unicode/wrapping
+import ./network { ApartmentId, Fiber, Network, Part, Place }
+import ./references { place_name }
+import ./survey { Survey, Use }
+
+const max_label_columns = 32.0
+
+pub data Heading { name: Text, detail: Text }
+
+pub fn heading(survey: Survey, place: Place, part: Part) -> Heading {
+  net = survey.net
+  match part {
+    :splitter(id) => Heading {
+      name: net.splitters[id].name,
+      detail: "splitter 1:{net.splitters[id].outputs}",
+    }
+    :cable(id) => Heading {
+      name: net.cables[id].name,
+      detail: destination(survey, net.cables[id].far_end(place)),
+    }
+  }
+}
+
+fn destination(survey: Survey, far: Place) -> Text {
+  name = place_name(survey.net, far)
+  match far {
+    :incoming => "from {name}"
+    :apartment(id) if not survey.is_served(id) => "to {name}, NOT SERVED"
+    :apartment(_) | :enclosure(_) | :nowhere => "to {name}"
+  }
+}
+
+pub fn fiber_tag(net: Network, fiber: Fiber) -> Text {
+  match fiber.group {
+    :tube(id, tube) => "{fiber.number} {net.cables[id].tubes[tube].coats[fiber.number - 1].name()}"
+    :input(_) => "in"
+    :outputs(_) => "out {fiber.number}"
+  }
+}
+
+// Every apartment is named, since a range such as 1A-3C would hide any that aren't served.
+pub fn use_lines(net: Network, use: Use) -> List<Text> {
+  text: Text = match use {
+    :serves(apartments) => names(net, apartments)
+    :dark(apartments) => "dark, to {names(net, apartments)}"
+    :broken([]) => "broken"
+    :broken(apartments) => "broken, to {names(net, apartments)}"
+    :unused => "unused"
+    :spare => "spare"
+  }
+
+  wrapping.at_spaces(text, max_label_columns, line => F64(unicode.display_width(line)))
+}
+
+fn names(net: Network, apartments: [ApartmentId]) -> Text {
+  apartments.map(id => net.apartments[id].name).join(", ")
+}
