@@ -1,5 +1,5 @@
 import ./listing
-import ./network { EnclosureId, End, Network }
+import ./network { EnclosureId, End, Network, Place }
 import ./references { fiber_name }
 
 // Reads a listing whose lines may be separated by semicolons.
@@ -23,4 +23,27 @@ pub fn end_named(net: Network, name: Str) -> End {
   fibers = net.enclosures[0].parts.flat_map(part => net.fibers(part))
   fiber = fibers.first_where(each => fiber_name(net, each) == name) else panic("no such fiber")
   End { fiber, place: :enclosure(first_enclosure(net)) }
+}
+
+// A run of splices between two of the 25 fiber ends in `box`.
+pub type BoxEnd = Int where 0 <= it < 25
+pub type RunSize = Int where 1 <= it <= 4
+pub data Run { one: BoxEnd, other: BoxEnd, size: RunSize }
+
+// Makes those of the splices whose ends are still free.
+pub fn tangled_box(runs: [Run]) -> Network {
+  var net = box_with("")
+  place = Place.enclosure(first_enclosure(net))
+  ends =
+    net.enclosures[0].parts.flat_map(part => net.fibers(part)).map(fiber => End { fiber, place })
+  for run in runs {
+    for step in 0..run.size {
+      net.splices.join(
+        ends[(run.one + step) % ends.size],
+        ends[(run.other + step) % ends.size],
+      ) catch _ {}
+    }
+  }
+
+  net
 }
