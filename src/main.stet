@@ -2,21 +2,40 @@ import cli
 import io
 import system
 import ./listing
+import ./network { EnclosureId }
 import ./report
 import ./sections { Mistake }
+import ./sheet
 import ./survey { Survey }
 
-// Traces each apartment in a building's fiber network back to the incoming line.
+// Draws a splice sheet for each enclosure, and traces each apartment to the incoming line.
 data Options {
   listing: cli.FileOrDash,  // the cables, splitters and splices
+  out: cli.File,            // where to save each ENCLOSURE.svg
 }
 
-Options is cli.Cli { listing as "LISTING" }
+Options is cli.Cli { listing as "LISTING", out as "-o --out FOLDER" }
 
 fn run(options: Options) {
   source = io.reader_or_stdin(options.listing.path()).read_all()
   survey = Survey(listing.parse(sections.decode(source)))
+  save_sheets(survey, options.out.path(), options.listing.path())
   io.with_stdout(add => add(report.describe(survey)))
+}
+
+type WouldReplaceListing { file_name: Text }
+
+fn save_sheets(survey: Survey, folder: Path, listing_path: Path?) {
+  io.make_folders(folder)
+  for id: EnclosureId, enclosure in survey.net.enclosures {
+    file_name = "{enclosure.name}.svg"
+    path: Path = "{folder}/{file_name}"
+    if listing_path is some(input) and io.is_same_file(input, path) {
+      fail WouldReplaceListing { file_name }
+    }
+
+    io.save(path, sheet.draw(survey, id))
+  }
 }
 
 fn complain(exit_code: u8, message: Str) -> u8 {
@@ -28,6 +47,7 @@ fn main() -> u8 {
   run(options) catch e {
     return match e {
       Mistake(mistake) => complain(1, "line {mistake.line_number}: {mistake.message}")
+      WouldReplaceListing(clash) => complain(2, "{clash.file_name} would replace the listing")
       io.Error(error) => complain(2, "{error}")
     }
   }

@@ -1,5 +1,5 @@
 // These tests run the real main on a simulated machine.
-import server/scenarios { CommandResult, run_command, write_file }
+import server/scenarios { CommandResult, read_file, run_command, write_file }
 
 const example: [u8] = embed "../examples/linden-court.txt"
 
@@ -12,7 +12,7 @@ fn with_tool(scene: fn()) {
 
 test "traces the example's apartments" with scenarios {
   with_tool(() => {
-    result = run_command("in")
+    result = run_command("in -o out")
     lines = result.stdout.lines()
     expect result.exit_code == 0 and result.stderr == ""
     expect lines[6]
@@ -25,17 +25,47 @@ test "traces the example's apartments" with scenarios {
 
 test "each exit code" with scenarios {
   with_tool(() => {
-    expect run_command("-", input: "\nenclosure") == CommandResult {
+    expect run_command("- -o out", input: "\nenclosure") == CommandResult {
       exit_code: 1,
       stderr: "splice-sheets: line 2: expected: enclosure NAME [LOCATION]\n",
     }
 
     write_file("latin", concat(["#\nbuilding H", [0xf6], "fe"]))
-    expect run_command("latin")
+    expect run_command("latin -o out")
       == CommandResult { exit_code: 1, stderr: "splice-sheets: line 2: this isn't UTF-8 text\n" }
-    expect run_command("x")
+    expect run_command("x -o out")
       == CommandResult { exit_code: 2, stderr: "splice-sheets: \"x\": no such file or folder\n" }
     expect run_command("").exit_code == 2
     expect run_command("--help").stdout.contains("usage")
+  })
+}
+
+test "saves a sheet for each enclosure" with scenarios {
+  with_tool(() => {
+    expect run_command("in --out new/sheets").exit_code == 0
+    for name in ["basement", "floor-1", "floor-2", "attic"] {
+      expect read_file("new/sheets/{name}.svg") is some(saved)
+        and saved.contains("<title>{name}</title>")
+    }
+  })
+}
+
+test "a listing with a mistake leaves the sheets as they were" with scenarios {
+  with_tool(() => {
+    expect run_command("in -o out").exit_code == 0
+    before = read_file("out/attic.svg")
+    write_file("in", concat([example, "splice S2.3 to drop-3C.1.1\nsplice S2.2 to drop-3C.1.2"]))
+    expect run_command("in -o out").stderr.ends_with("S2.2 is already spliced to drop-3B.white.1\n")
+    expect read_file("out/attic.svg") == before
+  })
+}
+
+test "never saves over the listing" with scenarios {
+  with_tool(() => {
+    write_file("a.svg", "enclosure a")
+    expect run_command("a.svg -o .")
+      == CommandResult { exit_code: 2, stderr: "splice-sheets: a.svg would replace the listing\n" }
+    expect run_command("a.svg -o a.svg").exit_code == 2
+    expect read_file("a.svg") == "enclosure a"
   })
 }

@@ -10,5 +10,6 @@ cable drop from hall to apartment 1
 enclosure hall
   splice street.blue.1-2 to drop.white.1-2
 END
-"$PROGRAM" listing.txt > report
+"$PROGRAM" listing.txt -o sheets > report
 grep -qx '1 of 1 apartment served' report
+grep -q '<title>hall</title>' sheets/hall.svg

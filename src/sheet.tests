@@ -1,0 +1,16 @@
+import ./helpers { box_with, first_enclosure, network_of }
+import ./network { Network }
+
+fn drawn(net: Network) -> Text { draw(Survey(net), first_enclosure(net)) }
+
+test "draws and labels every fiber" {
+  picture = drawn(box_with("splice street.1.1 to a.1.1; splice S.1 to b.1.1"))
+  expect picture.count(`class="fiber"`) == 25
+  expect picture.count(">A<") == 2 and picture.count(">dark, to B<") == 3
+  expect picture.contains(">to apartment A<") and picture.contains(">to apartment B, NOT SERVED<")
+}
+
+test "an empty enclosure has a sheet, and the caretaker's words are escaped" {
+  picture = drawn(network_of("building Smith & Sons; enclosure x <behind> the door"))
+  expect picture.contains(">Smith &amp; Sons · &lt;behind&gt; the door<")
+}
