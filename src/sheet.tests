@@ -14,3 +14,9 @@ test "an empty enclosure has a sheet, and the caretaker's words are escaped" {
   picture = drawn(network_of("building Smith & Sons; enclosure x <behind> the door"))
   expect picture.contains(">Smith &amp; Sons · &lt;behind&gt; the door<")
 }
+
+test "draws a run as one band, and each exception by itself" {
+  picture = drawn(box_with("splice street.1.1-3 to a.1.2-4; splice street.2.1-2 to b.1.2-1"))
+  expect picture.count(`class="route"`) == 3 and picture.count(">×3<") == 2
+  expect picture.contains(">5 splices, 3 of them in 1 band<")
+}

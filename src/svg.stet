@@ -71,6 +71,24 @@ pub fn ease(from_x: Int, from_y: Int, to_x: Int, to_y: Int) -> Text {
   "C{middle} {from_y} {middle} {to_y} {to_x} {to_y}"
 }
 
+// A path through points that are joined by level or upright lines, with its corners rounded.
+pub fn rounded(points: [(Int, Int)]) -> Text {
+  var path = "M{points[0].0} {points[0].1}"
+  for at in 1..points.size - 1 {
+    (x, y) = points[at]
+    (back_x, back_y) = (points[at - 1].0 - x, points[at - 1].1 - y)
+    (on_x, on_y) = (points[at + 1].0 - x, points[at + 1].1 - y)
+    radius = min(10, min((back_x + back_y).abs(), (on_x + on_y).abs()) / 2)
+    path += "L{x + radius * back_x.sign()} {y + radius * back_y.sign()}"
+    path += "Q{x} {y} {x + radius * on_x.sign()} {y + radius * on_y.sign()}"
+  }
+
+  (last_x, last_y) = points[points.size - 1]
+  "{path}L{last_x} {last_y}"
+}
+
+expect rounded([(0, 0), (40, 0), (40, 12)]) == "M0 0L34 0Q40 0 40 6L40 12"
+
 pub fn document(width: Int, height: Int, title: Str, shapes: [Html]) -> Text {
   page: Html = """
     <svg xmlns="http://www.w3.org/2000/svg" width="{width}" height="{height}" viewBox="0 0 {width} {height}" fill="none" font-family="'DejaVu Sans Mono', Menlo, Consolas, monospace">
