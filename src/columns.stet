@@ -78,7 +78,7 @@ fn Column.cable(self, net: Network, block: Block) -> Html {
   bottom = @middle(block, block.bundles[block.bundles.size - 1]) + 12
   Html.join(
     block.bundles.map(bundle => @tube(net, block, bundle)) + [
-      svg.box(@x(trunk - 8), @x(trunk + 8), top, bottom - top, jacket),
+      svg.box(@x(trunk - 8), @x(trunk + 8), top + 8, bottom - top - 8, jacket),
       svg.box(@x(-padding), @x(@width - padding), top, 23, jacket),
       @heading(block, svg.paper),
     ]

@@ -1,7 +1,7 @@
 // The words on a sheet.
 import unicode
 import unicode/wrapping
-import ./network { ApartmentId, Fiber, Network, Part, Place }
+import ./network { ApartmentId, CableId, Fiber, Network, Part, Place }
 import ./references { place_name }
 import ./survey { Survey, Use }
 
@@ -16,20 +16,15 @@ pub fn heading(survey: Survey, place: Place, part: Part) -> Heading {
       name: net.splitters[id].name,
       detail: "splitter 1:{net.splitters[id].outputs}",
     }
-    :cable(id) => Heading {
-      name: net.cables[id].name,
-      detail: destination(survey, net.cables[id].far_end(place)),
-    }
+    :cable(id) => Heading { name: net.cables[id].name, detail: destination(survey, id, place) }
   }
 }
 
-fn destination(survey: Survey, far: Place) -> Text {
-  name = place_name(survey.net, far)
-  match far {
-    :incoming => "from {name}"
-    :apartment(id) if not survey.is_served(id) => "to {name}, NOT SERVED"
-    :apartment(_) | :enclosure(_) | :nowhere => "to {name}"
-  }
+fn destination(survey: Survey, cable: CableId, place: Place) -> Text {
+  far = survey.net.cables[cable].far_end(place)
+  direction = if survey.brings_light(cable, place) { "from" } else { "to" }
+  warning = if far is :apartment(id) and not survey.is_served(id) { ", NOT SERVED" } else { "" }
+  "{direction} {place_name(survey.net, far)}{warning}"
 }
 
 pub fn fiber_tag(net: Network, fiber: Fiber) -> Text {

@@ -20,3 +20,9 @@ test "draws a run as one band, and each exception by itself" {
   expect picture.count(`class="route"`) == 3 and picture.count(">×3<") == 2
   expect picture.contains(">5 splices, 3 of them in 1 band<")
 }
+
+test "a cable's heading follows the light, and not the way that it was listed" {
+  riser = "enclosure attic; cable up from box to attic; tube red 1"
+  expect drawn(box_with("splice up.1.1 to a.1.1; {riser}")).contains(">from attic<")
+  expect drawn(box_with("splice up.1.1 to street.1.1; {riser}")).contains(">to attic<")
+}

@@ -30,10 +30,7 @@ pub fn choose(survey: Survey, enclosure: EnclosureId, bands: [Band]) -> Map<Part
 }
 
 fn natural_side(survey: Survey, place: Place, part: Part) -> Side {
-  :cable(id) = part else return :left
-  is_incoming = survey.net.cables[id].far_end(place) == :incoming
-  brings_light = survey.net.fibers(part).any(fiber => survey.is_outlet(End { fiber, place }))
-  if is_incoming or brings_light { :left } else { :right }
+  if part is :cable(id) and not survey.brings_light(id, place) { :right } else { :left }
 }
 
 // Lists the other part of each of a part's splices. A splitter's input is left out, since a

@@ -1,5 +1,5 @@
 // Traces every apartment, and works out from that what each fiber is used for.
-import ./network { ApartmentId, End, Fiber, Network }
+import ./network { ApartmentId, CableId, End, Fiber, Network, Place }
 import ./tracing { Trace, reaches_line }
 
 pub type Use =
@@ -81,8 +81,11 @@ pub fn Survey.traces(self, apartment: ApartmentId) -> List<Trace> {
   @leads_of[apartment].map(at => @leads[at].trace)
 }
 
-// Whether an apartment's light comes out at this end, or would if the path were whole.
-pub fn Survey.is_outlet(self, end: End) -> Bool { @outlets.has(end) }
+// Whether an apartment's light comes to this place by the cable, or would if the path were whole.
+pub fn Survey.brings_light(self, cable: CableId, place: Place) -> Bool {
+  @net.cables[cable].far_end(place) == :incoming
+    or @net.fibers(:cable(cable)).any(fiber => @outlets.has(End { fiber, place }))
+}
 
 pub fn Survey.is_served(self, apartment: ApartmentId) -> Bool {
   claim if result {
