@@ -69,3 +69,19 @@ test "never saves over the listing" with scenarios {
     expect read_file("a.svg") == "enclosure a"
   })
 }
+
+test "a damaged listing is drawn or refused, and never panics" (position: u16, new_byte: u8?) {
+  var source = copy example
+  at = Int(position) % source.size
+  if new_byte is some(byte) { source[at] = byte } else { source.truncate(at) }
+  net = listing.parse(sections.decode(source)) catch mistake {
+    expect 1 <= mistake.line_number <= source.split('\n').count()
+    return
+  }
+
+  survey = Survey(net)
+  expect report.describe(survey).ends_with(" served\n")
+  for id: EnclosureId, _ in survey.net.enclosures {
+    expect sheet.draw(survey, id).ends_with("</svg>\n")
+  }
+}

@@ -16,7 +16,7 @@ pub fn describe(survey: Survey) -> Text {
   }
 
   total = apartments.size.with_noun("apartment", "apartments")
-  unicode.format_table(rows, [:left, :left, :left]) + "{served} of {total} served\n"
+  unicode.format_table(rows, [:left, :left, :left]) + "{served.with_commas()} of {total} served\n"
 }
 
 // Returns the first trace that reaches the line, or else the one that gets furthest.

@@ -52,7 +52,8 @@ fn tally(folded: [Band]) -> Text {
   singles = folded.count(band => band.splices.size == 1)
   splices = total.with_noun("splice", "splices")
   if singles == total { return splices }
-  "{splices}, {total - singles} of them in {(folded.size - singles).with_noun("band", "bands")}"
+  wide = (folded.size - singles).with_noun("band", "bands")
+  "{splices}, {(total - singles).with_commas()} of them in {wide}"
 }
 
 fn key_to_marks(x: Int, first_y: Int) -> Html {

@@ -1,0 +1,28 @@
+#!/bin/sh
+# Runs the built program on a tower that's larger than any real one: 144 floors of 32 apartments.
+# Each floor takes one fiber from a riser of 144, and passes the others up.
+set -e
+
+awk 'BEGIN {
+  for (floor = 1; floor <= 144; floor++) {
+    print "cable riser-" floor " from " (floor == 1 ? "incoming" : "floor-" floor - 1) " to floor-" floor
+    for (tube = 1; tube <= 12; tube++) print "tube white 12"
+    for (door = 1; door <= 32; door++) {
+      print "cable drop-" floor "-" door " from floor-" floor " to apartment " floor "-" door
+      print "tube white 2"
+    }
+    print "enclosure floor-" floor
+    print "splitter S 1:32"
+    for (n = 0; n < 144; n++) {
+      fiber = "." (int(n / 12) + 1) "." (n % 12 + 1)
+      if (n + 1 == floor) print "splice riser-" floor fiber " to S.in"
+      else if (floor < 144) print "splice riser-" floor fiber " to riser-" (floor + 1) fiber
+    }
+    for (door = 1; door <= 32; door++) print "splice S." door " to drop-" floor "-" door ".1.1"
+  }
+}' > tower.txt
+
+"$PROGRAM" tower.txt -o sheets > report
+test "$(tail -n 1 report)" = '4,608 of 4,608 apartments served'
+test "$(ls sheets | wc -l)" -eq 144
+grep -q '144-32<' sheets/floor-1.svg
