@@ -183,7 +183,7 @@ fn Reader.place(edit self, line: Line, words: [Text]) -> Place {
     ["incoming"] => :incoming
     ["nowhere"] => :nowhere
     ["apartment", name] => {
-      key = checked_key(line, name)
+      key = apartment_key(line, name)
       if not @apartments.has(key) {
         @network.apartments.push(Apartment { name })
         @apartments[key] = ApartmentId.at(@network.apartments, @network.apartments.size - 1)
@@ -225,6 +225,15 @@ fn parse_coats(line: Line, words: [Text]) -> List<Coat> {
 fn not_a_color(word: Str) -> Text {
   names = colors.Color.all.map(color => color.name).join(", ")
   "{word} isn't one of the colors: {names}"
+}
+
+// Doors have numbers such as 2.01 and 3/4. A comma would read as two apartments in a label.
+fn apartment_key(line: Line, name: Str) -> Text {
+  if name.char_list().any(c => c == ',' or not unicode.is_printable(c)) {
+    fail line.mistake("an apartment's name can't have a comma or an unprintable character")
+  }
+
+  unicode.name_key(name)
 }
 
 const reserved_words: List<Text> = ["apartment", "incoming", "nowhere", "to"]

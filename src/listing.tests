@@ -114,3 +114,9 @@ test "broken fibers" {
   expect mistake_in("cable c from incoming to nowhere;tube red 4;broken 2")
     == "3: expected: broken TUBE.FIBERS"
 }
+
+test "an apartment is named as on its door" {
+  cable = "cable c from incoming to apartment"
+  expect mistake_in("{cable} {each("2.01", "3/4", "#7", "Süd")};tube red 1") == "no mistake"
+  expect mistake_in("{cable} {each("1,2", "1\u{1b}")}").starts_with("1: an apartment's name can't")
+}
