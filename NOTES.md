@@ -16,3 +16,22 @@
 4. A band contains only consecutive fibers joined in matching order.
 5. Every splice is drawn once, between the two fibers that it joins, and no other is drawn.
 6. Fibers keep their numbered order within a tube.
+
+## Other rules
+- The first mistake that's found in a listing is reported with its line, and nothing is saved. An
+  apartment that isn't served isn't a mistake, so the exit code is still 0.
+- The output folder is made if it's missing. Each sheet replaces the file of its name, unless that's
+  the listing. Other files stay, even the sheet of an enclosure that's no longer listed.
+- Names match whatever their case. An apartment's is any printable word without a comma. Others have
+  letters, digits, - and _, and can't be `apartment`, `incoming`, `nowhere` or `to`.
+- A splitter's name only has to be unique in its enclosure. It has at most 256 outputs, the most
+  that passive optical networks use, so that a slip of the finger can't exhaust the memory.
+- A cable's two ends are in different places. One that passes through an enclosure is listed as two.
+- A tube or a fiber whose color is repeated has to be named by its number.
+- There may be several incoming cables, and several cables to one apartment. An apartment is served
+  if any of its fibers is. Apartments are listed in the order that cables first name them.
+- The path that's printed is an apartment's first that reaches the line, or else its longest.
+- Splitters are on the left. So are cables that bring light in, and the others are on the right,
+  except that a cable changes sides if most of its splices would turn back.
+- A band has at least two splices, and stays within one tube, or one splitter's outputs, at each end.
+  The numbers at its ends may differ, as in 5-8 to 1-4.
