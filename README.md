@@ -74,9 +74,10 @@ These hold for every network, in any run that doesn't stop with a panic.
 
 ## What's only tested
 
-- That the SVG and the printed lines show those results, that no apartment is left off a label, and
-  that every splice is found and drawn once, in the longest band that it can be in. A test follows the
-  lines in generated sheets, and compares them with a separate model.
+- That the SVG and the printed lines show those results, that every apartment with a path is shown as
+  served and named on each fiber of it, and that every splice is found and drawn once, in the longest
+  band that it can be in. A test follows the lines in generated sheets, and compares them with a
+  separate model.
 - That routes meet only by crossing at right angles, on generated tangles.
 - Reading the listing, choosing sides, telling dark fibers from unused ones, and saving the files.
   A script draws a tower of 4,608 apartments, which takes about a second.

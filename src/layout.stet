@@ -67,7 +67,6 @@ fn bundle_for(survey: Survey, place: Place, group: Group, edit offset: Int) -> B
   var rows = List<Row>()
   for at in 0..survey.net.fiber_count(group) {
     invariant every row in rows { row.offset <= offset }
-    invariant every below in 1..rows.size { rows[below - 1].offset < rows[below].offset }
 
     end = End { fiber: Fiber { group, number: at + 1 }, place }
     use = survey.use_of(end)

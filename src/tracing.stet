@@ -73,6 +73,8 @@ pub fn trace_back(net: Network, start: End) -> Trace {
   loop {
     invariant path.first() == start and path.last() == end
     invariant every each in seen { path.has(each) }
+
+    // The path so far is unbroken, and it's the only way for light to get to its start.
     invariant every at in 1..path.size { feeds(net, path[at], path[at - 1]) }
     invariant every at in 0..path.size - 1 { is_fed_only_from(net, path[at], path) }
 
