@@ -21,7 +21,15 @@ pub fn describe(survey: Survey) -> Text {
 
 // Returns the first trace that reaches the line, or else the one that gets furthest.
 fn most_telling(traces: [Trace]) -> Trace {
-  traces.min_by(each => (each.stop != :incoming, -each.path.size, each.stop != :broken))
+  claim traces.has(result)
+  claim if traces.find_where(each => each.stop == :incoming) is some(first) {
+    result == traces[first]
+  } else {
+    every each in traces { each.path.size <= result.path.size }
+  }
+
+  if traces.first_where(each => each.stop == :incoming) is some(whole) { return whole }
+  traces.min_by(each => (-each.path.size, each.stop != :broken))
     else panic("every apartment has a fiber")
 }
 

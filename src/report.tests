@@ -23,3 +23,14 @@ test "says why an apartment isn't served" {
     expect describe(Survey(box_with(lines))).lines()[0] == "A  NOT SERVED  {reason}"
   }
 }
+
+test "prints the first path that reaches the line, however long the others are" {
+  cases = [
+    ("splice a.1.1 to S.1; splice S.in to T.1; splice a.1.2 to street.1.1", "a.white.2"),
+    ("splice a.1.1 to street.1.1; splice a.1.2 to S.1; splice S.in to street.1.2", "a.white.1"),
+  ]
+  for (lines, first) in cases {
+    expect describe(Survey(box_with(lines))).lines()[0]
+      == "A  served      {first} < street.blue.1 < incoming line"
+  }
+}
