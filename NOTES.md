@@ -24,6 +24,8 @@
   the listing. Other files stay, even the sheet of an enclosure that's no longer listed.
 - Names match whatever their case. An apartment's is any printable word without a comma. Others have
   letters, digits, - and _, and can't be `apartment`, `incoming`, `nowhere` or `to`.
+- An apartment that's named spare, unused, dark or broken is labeled as in "apartment spare", so that
+  its name can't be taken for a marking.
 - A splitter's name only has to be unique in its enclosure. It has at most 256 outputs, the most
   that passive optical networks use, so that a slip of the finger can't exhaust the memory.
 - A cable's two ends are in different places. One that passes through an enclosure is listed as two.

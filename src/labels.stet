@@ -50,5 +50,12 @@ pub fn use_lines(net: Network, use: Use) -> List<Text> {
 }
 
 fn names(net: Network, apartments: [ApartmentId]) -> Text {
-  apartments.map(id => net.apartments[id].name).join(", ")
+  apartments.map(id => unmistakable(net.apartments[id].name)).join(", ")
+}
+
+const marking_words: List<Text> = ["broken", "dark", "spare", "unused"]
+
+// The fiber to an apartment that's named Spare mustn't read as one that's free to take.
+fn unmistakable(name: Str) -> Text {
+  if marking_words.has(unicode.name_key(name)) { "apartment {name}" } else { name }
 }

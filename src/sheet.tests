@@ -26,3 +26,10 @@ test "a cable's heading follows the light, and not the way that it was listed" {
   expect drawn(box_with("splice up.1.1 to a.1.1; {riser}")).contains(">from attic<")
   expect drawn(box_with("splice up.1.1 to street.1.1; {riser}")).contains(">to attic<")
 }
+
+test "an apartment's name can't be taken for a marking" {
+  name = each("spare", "Spare", "unused", "dark", "broken")
+  picture =
+    drawn(box_with("splice street.1.1 to c.1.1; cable c from box to apartment {name}; tube red 1"))
+  expect picture.count(">apartment {name}<") == 2
+}
