@@ -17,20 +17,27 @@ data Options {
 Options is cli.Cli { listing as "LISTING", out as "-o --out FOLDER" }
 
 fn run(options: Options) {
-  source = io.reader_or_stdin(options.listing.path()).read_all()
+  (source, origin) = read_listing(options.listing.path())
   survey = Survey(listing.parse(sections.decode(source)))
-  save_sheets(survey, options.out.path(), options.listing.path())
+  save_sheets(survey, options.out.path(), origin)
   io.with_stdout(add => add(report.describe(survey)))
+}
+
+// Also returns the file that it came from, which standard input has too after `< file`.
+fn read_listing(path: Path?) -> (List<u8>, io.Stat?) {
+  if path is some(named) { return (io.reader(named).read_all(), io.stat(named)) }
+  file = io.open_stdin() else return (io.read_stdin(), none)
+  (file.read_all(), file.stat())
 }
 
 type WouldReplaceListing { file_name: Text }
 
-fn save_sheets(survey: Survey, folder: Path, listing_path: Path?) {
+fn save_sheets(survey: Survey, folder: Path, origin: io.Stat?) {
   io.make_folders(folder)
   for id: EnclosureId, enclosure in survey.net.enclosures {
     file_name = "{enclosure.name}.svg"
     path: Path = "{folder}/{file_name}"
-    if listing_path is some(input) and io.is_same_file(input, path) {
+    if origin is some(input) and io.stat(path) is some(output) and input.is_same_file(output) {
       fail WouldReplaceListing { file_name }
     }
 

@@ -13,3 +13,17 @@ END
 "$PROGRAM" listing.txt -o sheets > report
 grep -qx '1 of 1 apartment served' report
 grep -q '<title>hall</title>' sheets/hall.svg
+
+# Standard input can be a pipe or a file. The simulated machine has no `< file`.
+cat listing.txt | "$PROGRAM" - -o sheets > piped
+"$PROGRAM" - -o sheets < listing.txt > redirected
+cmp report piped
+cmp report redirected
+
+# A listing that comes by `< file` isn't saved over either.
+cp listing.txt sheets/hall.svg
+status=0
+"$PROGRAM" - -o sheets < sheets/hall.svg 2> complaint || status=$?
+test "$status" -eq 2
+grep -qx 'splice-sheets: hall.svg would replace the listing' complaint
+cmp listing.txt sheets/hall.svg
