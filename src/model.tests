@@ -1,19 +1,38 @@
 // A slow, plain model of a small building, which calls nothing of the program's. The program traces
 // back from each apartment, whereas this shines light forward from the incoming line.
 
-// A cable with tubes of three fibers, or a splitter with three outputs if `from` and `to` are
-// equal.
-data Piece { name: Text, from: Text, to: Text, tubes: Int = 1 }
+const plain_coats: List<Text> = [
+  "blue", "orange", "green", "brown", "slate", "white", "red", "black", "yellow", "violet", "rose",
+  "aqua",
+]
+
+// TIA-598.
+pub const color_code: List<Text> = plain_coats + plain_coats.map(coat => "{coat}+ring")
+
+pub data Tube { color: Text, coats: List<Text> }
+
+// A cable, or a splitter if `from` and `to` are equal.
+pub data Piece { name: Text, from: Text, to: Text, tubes: List<Tube> = [], outputs: Int = 0 }
+
+fn standard_tube(color: Str) -> Tube { Tube { color, coats: color_code[..3] } }
 
 const pieces: List<Piece> = [
-  Piece { name: "street", from: "incoming", to: "x" },
-  Piece { name: "up", from: "x", to: "y", tubes: 2 },
-  Piece { name: "down", from: "y", to: "x" },
-  Piece { name: "a", from: "x", to: "apartment A" },
-  Piece { name: "b", from: "apartment B", to: "y" },
-  Piece { name: "c", from: "y", to: "apartment C" },
-  Piece { name: "S", from: "x", to: "x" },
-  Piece { name: "T", from: "y", to: "y" },
+  Piece { name: "street", from: "incoming", to: "x", tubes: [standard_tube("red")] },
+  Piece {
+    name: "up",
+    from: "x",
+    to: "y",
+    tubes: [
+      standard_tube("green"),
+      Tube { color: "yellow", coats: ["red", "red+ring", "black+ring"] },
+    ],
+  },
+  Piece { name: "down", from: "y", to: "x", tubes: [standard_tube("blue")] },
+  Piece { name: "a", from: "x", to: "apartment A", tubes: [standard_tube("white")] },
+  Piece { name: "b", from: "apartment B", to: "y", tubes: [standard_tube("white")] },
+  Piece { name: "c", from: "y", to: "apartment C", tubes: [standard_tube("black")] },
+  Piece { name: "S", from: "x", to: "x", outputs: 3 },
+  Piece { name: "T", from: "y", to: "y", outputs: 3 },
 ]
 
 pub const enclosures: List<Text> = ["x", "y"]
@@ -36,18 +55,34 @@ pub type Repair = splice(in_x: Bool, Choice, Choice, Length) | snap(Choice)
 
 pub data Building { splices: List<(Text, Text, Text)> = [], broken: List<Text> = [] }
 
-fn Piece.is_splitter(self) -> Bool { @from == @to }
+pub fn Piece.is_splitter(self) -> Bool { @from == @to }
 
-fn Piece.fibers(self) -> List<Text> {
-  if @is_splitter() { return ["in", "1", "2", "3"].map(leg => "{@name}.{leg}") }
-  List.filled_by(3 * @tubes, at => "{@name}.{at / 3 + 1}.{at % 3 + 1}")
+pub fn Piece.fibers(self) -> List<Text> {
+  if @is_splitter() {
+    return List.filled_by(@outputs + 1, at => if at == 0 { "{@name}.in" } else { "{@name}.{at}" })
+  }
+
+  var fibers = List<Text>()
+  for at, tube in @tubes {
+    for number in 1..=tube.coats.size { fibers.push("{@name}.{at + 1}.{number}") }
+  }
+
+  fibers
 }
 
-fn piece_of(fiber: Str) -> Piece {
+// The colors of `fibers()`, in the same order.
+pub fn Piece.coats(self) -> List<Text> {
+  if @is_splitter() { @fibers().map(_ => "clear") } else { @tubes.flat_map(tube => tube.coats) }
+}
+
+fn Tube.line(self) -> Text {
+  is_standard = @coats == color_code.first_items(@coats.size)
+  "tube {@color} {if is_standard { "{@coats.size}" } else { @coats.join(" ") }}\n"
+}
+
+pub fn piece_of(fiber: Str) -> Piece {
   pieces.first_where(piece => piece.name == fiber.cut('.').0) else panic("no such piece")
 }
-
-pub fn fibers_of(piece: Str) -> List<Text> { piece_of(piece).fibers() }
 
 pub fn fibers_in(place: Str) -> List<Text> {
   pieces.filter(piece => piece.from == place or piece.to == place).flat_map(piece => piece.fibers())
@@ -98,7 +133,7 @@ pub fn Building.listing(self) -> Text {
   var text = ""
   for piece in pieces.filter(each => not each.is_splitter()) {
     text += "cable {piece.name} from {piece.from} to {piece.to}\n"
-      + "tube red 3\n".repeat(piece.tubes)
+      + piece.tubes.map(tube => tube.line()).join("")
     for fiber in @broken {
       if fiber.strip_prefix("{piece.name}.") is some(rest) { text += "broken {rest}\n" }
     }
@@ -107,7 +142,9 @@ pub fn Building.listing(self) -> Text {
   for place in enclosures {
     text += "enclosure {place}\n"
     for piece in pieces {
-      if piece.is_splitter() and piece.from == place { text += "splitter {piece.name} 1:3\n" }
+      if piece.is_splitter() and piece.from == place {
+        text += "splitter {piece.name} 1:{piece.outputs}\n"
+      }
     }
 
     for (at, one, other) in @splices {

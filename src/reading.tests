@@ -1,0 +1,214 @@
+// Reads a finished sheet as a person would, by following its lines. This knows nothing of the
+// network, so a fiber's name comes from its cable's heading, its tube's tag and its own.
+import html
+
+pub data Point { y: Int, x: Int }
+
+pub data Row {
+  fiber: Text,
+  tag: Text,
+  coat: Text,
+  label: Text,
+  is_loose: Bool,
+  is_crossed_out: Bool,
+  tip: Point,
+}
+
+pub data Tube { tag: Text, color: Text, mouth: Point }
+pub data Part { name: Text, tubes: List<Tube>, rows: List<Row> = [] }
+
+// A route is the pairs of fibers that it joins, from the top down.
+pub data Reading { parts: List<Part> = [], routes: List<List<(Text, Text)>> = [] }
+
+pub fn Reading.rows(self) -> List<Row> { @parts.flat_map(part => part.rows) }
+
+pub fn Reading.new(picture: Str) -> Reading {
+  var reading = Reading {}, fan = List<Stroke>()
+  for group in groups_in(picture) {
+    match group.class {
+      "fiber" => reading.parts[reading.parts.size - 1].add_row(group, fan)
+      "route" => reading.routes.push(fibers_joined_by(group, reading.rows()))
+      else => {
+        reading.parts.push(read_part(group))
+        fan = group.strokes_of(fiber_width)
+      }
+    }
+  }
+
+  expect Set.of(reading.rows().map(row => row.tip)).size == reading.rows().size
+  reading
+}
+
+// The widths of the strokes tell them apart.
+const cross_width = "2"
+const fiber_width = "3"
+const band_width = "10"
+const tube_width = "16"
+
+fn read_part(group: Drawn) -> Part {
+  tubes = group.strokes_of(tube_width).map(stroke => Tube {
+    tag: only(group.words.filter(words => (words.y - stroke.end.y).abs() < 8)).text,
+    color: stroke.color,
+    mouth: stroke.end,
+  })
+
+  Part { name: only(group.words.filter(words => words.is_heading)).text, tubes }
+}
+
+fn Part.add_row(edit self, group: Drawn, fan: [Stroke]) {
+  line = only(group.strokes_of(fiber_width))
+  feed = only(fan.filter(strand => strand.start == line.start or strand.end == line.start))
+  expect feed.color == line.color
+
+  // A row's words are between its own line and the one above, so they can't be read as another's.
+  above = @rows.last()?.tip.y else 0
+  expect group.words.all(words => above < words.y < line.end.y)
+  expect group.dots.all(dot => dot == Dot { center: line.end, color: "white" })
+
+  tag = group.words[0].text
+  number = tag.trim_prefix("out ").cut(' ').0
+  tube = @tubes.first_where(each => each.mouth == feed.start)
+  @rows.push(Row {
+    fiber: if tube is some(it) {
+      "{@name}.{it.tag.cut(' ').0}.{number}"
+    } else {
+      "{@name}.{number}"
+    },
+    tag,
+    coat: line.color,
+    label: group.words[1..].sorted_by(words => words.y).map(words => words.text).join(" "),
+    is_loose: not group.dots.is_empty(),
+    is_crossed_out: not group.strokes_of(cross_width).is_empty(),
+    tip: line.end,
+  })
+}
+
+// A fiber keeps its color across the tray, as far as the dot that marks its splice.
+fn fibers_joined_by(route: Drawn, rows: [Row]) -> List<(Text, Text)> {
+  crossings = strands_across(route)
+  expect route.dots == crossings.map(strand => Dot { center: strand.end, color: "ink" })
+  crossings.map(strand => {
+    from = only(rows.filter(row => row.tip == strand.start))
+    expect strand.color == from.coat
+    (from.fiber, only(rows.filter(row => row.tip == strand.end)).fiber)
+  })
+}
+
+// Follows each strand from tip to tip. A band joins its strands from the top down.
+fn strands_across(route: Drawn) -> List<Stroke> {
+  strands = route.strokes_of(fiber_width).sorted_by(strand => strand.start.y)
+  if strands.size == 1 {
+    expect route.strokes_of(band_width).is_empty()
+    return strands
+  }
+
+  band = only(route.strokes_of(band_width))
+  these = strands.filter(strand => strand.end == band.start)
+  those = strands.filter(strand => strand.end == band.end)
+  expect 2 * these.size == strands.size
+  expect these.map(strand => strand.color) == those.map(strand => strand.color)
+  expect route.words.map(words => words.text) == ["×{these.size}", "×{these.size}"]
+  List.filled_by(these.size, at => Stroke { ..these[at], end: those[at].start })
+}
+
+fn only<T: Copy>(items: [T]) -> T {
+  expect items.size == 1
+  items[0]
+}
+
+data Stroke { start: Point, end: Point, width: Text, color: Text }
+data Dot { center: Point, color: Text }
+data Words { text: Text, y: Int, is_heading: Bool }
+
+// One of the picture's groups, without the groups inside it.
+data Drawn {
+  class: Text,
+  strokes: List<Stroke> = [],
+  dots: List<Dot> = [],
+  words: List<Words> = [],
+}
+
+fn Drawn.strokes_of(self, width: Str) -> List<Stroke> {
+  @strokes.filter(stroke => stroke.width == width)
+}
+
+fn groups_in(picture: Str) -> List<Drawn> {
+  var groups = List<Drawn>(), is_open = false
+  for token in html.tokens(picture) {
+    match token {
+      :start(tag) if tag.name == "g" => {
+        groups.push(Drawn { class: tag.get("class") else "" })
+        is_open = true
+      }
+      :end("g") => is_open = false
+      :start(tag) if is_open => groups[groups.size - 1].add(tag)
+      :text(text) if is_open and not text.is_blank() => {
+        edit words = groups[groups.size - 1].words.last() else panic("text is in a <text>")
+        words.text += text
+      }
+      else => {}
+    }
+  }
+
+  groups
+}
+
+fn Drawn.add(edit self, tag: html.Tag) {
+  if tag.name == "circle" {
+    center = Point { x: number_in(tag, "cx"), y: number_in(tag, "cy") }
+    @dots.push(Dot { center, color: color_name(tag.get("fill") else "") })
+  } else if tag.name == "text" {
+    is_heading = tag.get("font-size") == "13" and tag.get("font-weight") == "bold"
+    @words.push(Words { text: "", y: number_in(tag, "y"), is_heading })
+  } else if stroke_of(tag) is some(stroke) {
+    if tag.get("stroke-dasharray") is none { @strokes.push(stroke) } else { @add_rings(stroke) }
+  }
+}
+
+// Rings lie on the strand that was just drawn, and have to stand out from it.
+fn Drawn.add_rings(edit self, rings: Stroke) {
+  edit strand = @strokes.last() else panic("rings are on a strand")
+  expect Stroke { ..rings, color: strand.color } == strand
+  expect rings.color == if strand.color == "black" { "white" } else { "ink" }
+  strand.color += "+ring"
+}
+
+fn number_in(tag: html.Tag, attribute: Str) -> Int {
+  tag.get(attribute)?.to_int() else panic("a position is a whole number")
+}
+
+fn stroke_of(tag: html.Tag) -> Stroke? {
+  width = try tag.get("stroke-width")
+  path = try tag.get("d")
+  numbers = path.split_in(separators).filter_map(word => word.to_int())
+  start = Point { x: numbers[0], y: numbers[1] }
+  [before, last] = numbers.last_items(2) else panic("a path has two ends")
+  end = if path.contains("H") {
+    Point { x: last, y: start.y }
+  } else {
+    Point { x: before, y: last }
+  }
+
+  Stroke { start, end, width, color: color_name(try tag.get("stroke")) }
+}
+
+const separators = ascii_set("MLHVQClmv ")
+
+// What a person would call each color. It's kept apart from the program's table, to check that.
+table color_name(hex: Str) -> Str {
+  "#1f63d0" => "blue"
+  "#f58a1f" => "orange"
+  "#1c9444" => "green"
+  "#86522b" => "brown"
+  "#788491" => "slate"
+  "#ffffff" => "white"
+  "#dc2f2f" => "red"
+  "#1b1b1f" => "black"
+  "#f7d716" => "yellow"
+  "#8646c9" => "violet"
+  "#f7a1c4" => "rose"
+  "#45d3dc" => "aqua"
+  "#e9e4d2" => "clear"
+  "#232a33" => "ink"
+  else      => "some other color"
+}
