@@ -155,28 +155,63 @@ pub fn Building.listing(self) -> Text {
   text
 }
 
-// Lists every way that light gets to an apartment: the fibers that it passes, and then the place.
-pub fn Building.lit_paths(self) -> List<List<Text>> {
-  fibers_in("incoming").flat_map(fiber => @shine_into(fiber, "incoming"))
+// A fiber, and the place where light comes out of it.
+pub data Exit { fiber: Text, place: Text }
+
+// A way that light could get to an apartment. It's lit if it starts at the incoming line.
+pub data Beam { exits: List<Exit>, is_lit: Bool }
+
+pub fn Beam.ends_in(self, apartment: Str) -> Bool {
+  @exits[@exits.size - 1].place == "apartment {apartment}"
 }
 
-fn Building.shine_into(self, fiber: Str, place: Str) -> List<List<Text>> {
-  piece = piece_of(fiber)
-  if @broken.has(fiber) { return [] }
-  if not piece.is_splitter() {
-    return @shine_out_of(fiber, if place == piece.from { piece.to } else { piece.from })
+// Light that comes out of a splitter has been through its input.
+pub fn Beam.passes(self, fiber: Str) -> Bool {
+  @exits.any(
+    exit => exit.fiber == fiber
+      or (fiber.ends_with(".in") and exit.fiber.cut('.').0 == fiber.cut('.').0)
+  )
+}
+
+pub fn Piece.far_end(self, near: Str) -> Text {
+  if near == @from { @to } else { @from }
+}
+
+// Shines a light out of each end of every fiber, even a broken one, and lists where it gets to.
+pub fn Building.beams(self) -> List<Beam> {
+  var beams = List<Beam>()
+  for piece in pieces {
+    for place in Set.of([piece.from, piece.to]) {
+      for fiber in piece.fibers() {
+        is_lit = piece.far_end(place) == "incoming" and not @broken.has(fiber)
+        beams += @shine_on([Exit { fiber, place }]).map(exits => Beam { exits, is_lit })
+      }
+    }
   }
 
+  beams
+}
+
+fn Building.shine_on(self, take so_far: List<Exit>) -> List<List<Exit>> {
+  last = so_far[so_far.size - 1]
+  if last.place.starts_with("apartment ") { return [so_far] }
+  @shine_into(@mate(last.place, last.fiber) else return [], last.place)
+    .filter(exit => not so_far.has(exit))
+    .flat_map(exit => @shine_on(so_far + [exit]))
+}
+
+fn Building.shine_into(self, fiber: Str, place: Str) -> List<Exit> {
+  piece = piece_of(fiber)
+  if @broken.has(fiber) { return [] }
+  if not piece.is_splitter() { return [Exit { fiber, place: piece.far_end(place) }] }
   if not fiber.ends_with(".in") { return [] }
-  preceded_by(fiber, piece.fibers()[1..].flat_map(output => @shine_out_of(output, place)))
+  piece.fibers()[1..].map(output => Exit { fiber: output, place })
 }
 
-fn Building.shine_out_of(self, fiber: Str, place: Str) -> List<List<Text>> {
-  if place.starts_with("apartment") { return [[fiber, place]] }
-  preceded_by(fiber, @shine_into(@mate(place, fiber) else return [], place))
-}
-
-fn preceded_by(fiber: Str, take paths: List<List<Text>>) -> List<List<Text>> {
-  for edit path in paths { path.insert(0, fiber) }
-  paths
+// The report names a tube by its color, unless its cable has two of that color.
+pub fn printed_name(fiber: Str) -> Text {
+  [cable, tube, number] = fiber.split('.').list() else return fiber
+  colors = piece_of(fiber).tubes.map(each => each.color)
+  color = colors[(tube.to_int() else panic("the model numbers its tubes")) - 1]
+  if colors.count(each => each == color) == 1 { "{cable}.{color}.{number}" } else { fiber }
 }

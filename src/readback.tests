@@ -1,6 +1,6 @@
 // Compares what can be read from the finished sheets and the report with the model.
 import ./listing
-import ./model { Building, Repair }
+import ./model { Beam, Building, Exit, Repair }
 import ./network { EnclosureId }
 import ./reading { Part, Reading }
 import ./report
@@ -62,42 +62,113 @@ fn check_splices(building: Building, place: Str, shown: Reading) {
   }
 }
 
-fn check_labels(building: Building, place: Str, shown: Reading) {
-  paths = building.lit_paths()
+fn apartments_reached_by(beams: [Beam]) -> Text {
+  model.apartments.filter(name => beams.any(beam => beam.ends_in(name))).join(", ")
+}
+
+// Returns the words and their style.
+fn expected_label(building: Building, beams: [Beam], fiber: Str) -> (Text, Text) {
+  through = beams.filter(beam => beam.passes(fiber))
+  served = apartments_reached_by(through.filter(beam => beam.is_lit))
+  if served != "" { return (served, "bold ink") }
+
+  beyond = apartments_reached_by(through)
+  if building.broken.has(fiber) {
+    return (if beyond == "" { "broken" } else { "broken, to {beyond}" }, "bold red ink")
+  }
+
+  is_spliced = model.enclosures.any(place => building.mate(place, fiber) is not none)
+  if beyond != "" and (is_spliced or fiber.ends_with(".in")) {
+    return ("dark, to {beyond}", "bold red ink")
+  }
+
+  if is_spliced { ("unused", "faint ink") } else { ("spare", "italic green ink") }
+}
+
+fn check_labels(building: Building, beams: [Beam], place: Str, shown: Reading) {
   expect shown.rows().map(row => row.fiber).sorted() == model.fibers_in(place).sorted()
   for row in shown.rows() {
-    (fiber, label) = (row.fiber, row.label)
-    served = model.apartments.filter(
-      name => paths.any(path => path.has(fiber) and path.has("apartment {name}"))
-    )
-    if not served.is_empty() {
-      expect label == served.join(", ")
-    } else if building.broken.has(fiber) {
-      expect label.starts_with("broken")
-    } else if model.enclosures.any(each => building.mate(each, fiber) is not none) {
-      expect label == "unused" or label.starts_with("dark, to ")
-    } else {
-      expect label == "spare" or (fiber.ends_with(".in") and label.starts_with("dark, to "))
+    expect (row.label, row.label_style) == expected_label(building, beams, row.fiber)
+  }
+}
+
+fn place_name(place: Str) -> Text {
+  if place == "incoming" { "the incoming line" } else { place }
+}
+
+fn expected_detail(beams: [Beam], place: Str, part: Part) -> Text {
+  piece = model.piece_of(part.name)
+  if piece.is_splitter() { return "splitter 1:{piece.outputs}" }
+
+  far = piece.far_end(place)
+  brings_light = far == "incoming"
+    or piece.fibers().any(fiber => beams.any(beam => beam.exits.has(Exit { fiber, place })))
+  is_cut_off = far.strip_prefix("apartment ") is some(name)
+    and not beams.any(beam => beam.is_lit and beam.ends_in(name))
+  direction = if brings_light { "from" } else { "to" }
+  "{direction} {place_name(far)}{if is_cut_off { ", NOT SERVED" } else { "" }}"
+}
+
+fn printed_path(beam: Beam) -> Text {
+  beam.exits.reversed().map(exit => model.printed_name(exit.fiber)).join(" < ")
+}
+
+// Says why no light comes to the start of a beam, which can't be made any longer.
+fn reason_for_dark(building: Building, start: Exit) -> Text {
+  piece = model.piece_of(start.fiber)
+  far = piece.far_end(start.place)
+  if building.broken.has(start.fiber) { return "which is broken" }
+  if start.fiber.ends_with(".in") { return "so that splitter is backwards" }
+  if not model.enclosures.has(far) { return "which comes from {far}" }
+  entry = if piece.is_splitter() { "{piece.name}.in" } else { start.fiber }
+  if building.mate(far, entry) is not none { return "and round in a circle" }
+  "{if piece.is_splitter() { "whose splitter's input" } else { "which" }} isn't spliced in {far}"
+}
+
+// If an apartment isn't served, any of its longest paths will do.
+fn allowed_lines(building: Building, beams: [Beam], name: Str) -> List<Text> {
+  own = beams.filter(beam => beam.ends_in(name))
+  for fiber in model.fibers_in("apartment {name}") {
+    if own.first_where(beam => beam.is_lit and beam.exits.last()?.fiber == fiber) is some(first) {
+      return ["{name} served {printed_path(first)} < incoming line"]
     }
   }
+
+  longest = own.map(beam => beam.exits.size).max()
+  own
+    .filter(beam => beam.exits.size == longest)
+    .map(
+      beam => "{name} NOT SERVED {printed_path(beam)}, {reason_for_dark(building, beam.exits[0])}"
+    )
+}
+
+fn check_report(building: Building, beams: [Beam], printed: Str) {
+  lines = printed.lines().map(line => line.words().list().join(" "))
+  total = model.apartments.size
+  expect lines.size == total + 1
+  for at, name in model.apartments { expect allowed_lines(building, beams, name).has(lines[at]) }
+
+  served = model.apartments.count(name => beams.any(beam => beam.is_lit and beam.ends_in(name)))
+  expect lines[total] == "{served} of {total.with_noun("apartment", "apartments")} served"
 }
 
 test "after any repairs, the sheets and the report show what the model does" (
   repairs: List<Repair>,
 ) {
   building = Building(repairs)
+  beams = building.beams()
   survey = Survey(listing.parse(building.listing()))
   for id: EnclosureId, enclosure in survey.net.enclosures {
     shown = Reading(sheet.draw(survey, id))
-    for part in shown.parts { check_fibers(part) }
+    for part in shown.parts {
+      check_fibers(part)
+      expect part.detail == expected_detail(beams, enclosure.name, part)
+    }
+
     check_marks(building, enclosure.name, shown)
     check_splices(building, enclosure.name, shown)
-    check_labels(building, enclosure.name, shown)
+    check_labels(building, beams, enclosure.name, shown)
   }
 
-  printed = report.describe(survey)
-  for name in model.apartments {
-    is_lit = building.lit_paths().any(path => path.has("apartment {name}"))
-    expect printed.contains("{name}  {if is_lit { "served" } else { "NOT SERVED" }}")
-  }
+  check_report(building, beams, report.describe(survey))
 }

@@ -9,13 +9,14 @@ pub data Row {
   tag: Text,
   coat: Text,
   label: Text,
+  label_style: Text,
   is_loose: Bool,
   is_crossed_out: Bool,
   tip: Point,
 }
 
 pub data Tube { tag: Text, color: Text, mouth: Point }
-pub data Part { name: Text, tubes: List<Tube>, rows: List<Row> = [] }
+pub data Part { name: Text, detail: Text, tubes: List<Tube>, rows: List<Row> = [] }
 
 // A route is the pairs of fibers that it joins, from the top down.
 pub data Reading { parts: List<Part> = [], routes: List<List<(Text, Text)>> = [] }
@@ -52,7 +53,9 @@ fn read_part(group: Drawn) -> Part {
     mouth: stroke.end,
   })
 
-  Part { name: only(group.words.filter(words => words.is_heading)).text, tubes }
+  heading = group.words.filter(words => words.is_heading)
+  expect heading.size == 2
+  Part { name: heading[0].text, detail: heading[1].text, tubes }
 }
 
 fn Part.add_row(edit self, group: Drawn, fan: [Stroke]) {
@@ -77,6 +80,7 @@ fn Part.add_row(edit self, group: Drawn, fan: [Stroke]) {
     tag,
     coat: line.color,
     label: group.words[1..].sorted_by(words => words.y).map(words => words.text).join(" "),
+    label_style: only(Set.of(group.words[1..].map(words => words.style)).keys()),
     is_loose: not group.dots.is_empty(),
     is_crossed_out: not group.strokes_of(cross_width).is_empty(),
     tip: line.end,
@@ -118,7 +122,7 @@ fn only<T: Copy>(items: [T]) -> T {
 
 data Stroke { start: Point, end: Point, width: Text, color: Text }
 data Dot { center: Point, color: Text }
-data Words { text: Text, y: Int, is_heading: Bool }
+data Words { text: Text, y: Int, style: Text, is_heading: Bool }
 
 // One of the picture's groups, without the groups inside it.
 data Drawn {
@@ -158,8 +162,8 @@ fn Drawn.add(edit self, tag: html.Tag) {
     center = Point { x: number_in(tag, "cx"), y: number_in(tag, "cy") }
     @dots.push(Dot { center, color: color_name(tag.get("fill") else "") })
   } else if tag.name == "text" {
-    is_heading = tag.get("font-size") == "13" and tag.get("font-weight") == "bold"
-    @words.push(Words { text: "", y: number_in(tag, "y"), is_heading })
+    is_heading = tag.get("font-size") == "13"
+    @words.push(Words { text: "", y: number_in(tag, "y"), style: style_of(tag), is_heading })
   } else if stroke_of(tag) is some(stroke) {
     if tag.get("stroke-dasharray") is none { @strokes.push(stroke) } else { @add_rings(stroke) }
   }
@@ -171,6 +175,12 @@ fn Drawn.add_rings(edit self, rings: Stroke) {
   expect Stroke { ..rings, color: strand.color } == strand
   expect rings.color == if strand.color == "black" { "white" } else { "ink" }
   strand.color += "+ring"
+}
+
+// Such as "bold ink".
+fn style_of(tag: html.Tag) -> Text {
+  face = [tag.get("font-weight"), tag.get("font-style")].filter_map(word => word)
+  (face.filter(word => word != "normal") + [color_name(tag.get("fill") else "")]).join(" ")
 }
 
 fn number_in(tag: html.Tag, attribute: Str) -> Int {
@@ -210,5 +220,8 @@ table color_name(hex: Str) -> Str {
   "#45d3dc" => "aqua"
   "#e9e4d2" => "clear"
   "#232a33" => "ink"
+  "#69727e" => "faint ink"
+  "#1a7f4b" => "green ink"
+  "#b3261e" => "red ink"
   else      => "some other color"
 }
