@@ -1,4 +1,4 @@
-// A slow, plain model of a small building, which calls nothing of the program's. The program traces
+// A slow, plain model of a building, which calls nothing of the program's. The program traces
 // back from each apartment, whereas this shines light forward from the incoming line.
 
 const plain_coats: List<Text> = [
@@ -14,46 +14,12 @@ pub data Tube { color: Text, coats: List<Text> }
 // A cable, or a splitter if `from` and `to` are equal.
 pub data Piece { name: Text, from: Text, to: Text, tubes: List<Tube> = [], outputs: Int = 0 }
 
-fn standard_tube(color: Str) -> Tube { Tube { color, coats: color_code[..3] } }
-
-const pieces: List<Piece> = [
-  Piece { name: "street", from: "incoming", to: "x", tubes: [standard_tube("red")] },
-  Piece {
-    name: "up",
-    from: "x",
-    to: "y",
-    tubes: [
-      standard_tube("green"),
-      Tube { color: "yellow", coats: ["red", "red+ring", "black+ring"] },
-    ],
-  },
-  Piece { name: "down", from: "y", to: "x", tubes: [standard_tube("blue")] },
-  Piece { name: "a", from: "x", to: "apartment A", tubes: [standard_tube("white")] },
-  Piece { name: "b", from: "apartment B", to: "y", tubes: [standard_tube("white")] },
-  Piece { name: "c", from: "y", to: "apartment C", tubes: [standard_tube("black")] },
-  Piece { name: "S", from: "x", to: "x", outputs: 3 },
-  Piece { name: "T", from: "y", to: "y", outputs: 3 },
-]
-
-pub const enclosures: List<Text> = ["x", "y"]
-pub const apartments: List<Text> = ["A", "B", "C"]
-
-// These serve every apartment. They're made last, wherever the repairs have left both ends free.
-const first_wiring: List<(Text, Text, Text)> = [
-  ("x", "street.1.1", "S.in"),
-  ("x", "S.1", "a.1.1"),
-  ("x", "S.2", "up.2.1"),
-  ("x", "S.3", "up.2.2"),
-  ("y", "up.2.1", "T.in"),
-  ("y", "T.1", "b.1.2"),
-  ("y", "T.3", "c.1.1"),
-]
-
-pub type Choice = Int where 0 <= it < 29
-pub type Length = Int where 1 <= it <= 3
-pub type Repair = splice(in_x: Bool, Choice, Choice, Length) | snap(Choice)
-
-pub data Building { splices: List<(Text, Text, Text)> = [], broken: List<Text> = [] }
+pub data Building {
+  enclosures: List<Text>,
+  pieces: List<Piece>,
+  splices: List<(Text, Text, Text)> = [],
+  broken: List<Text> = [],
+}
 
 pub fn Piece.is_splitter(self) -> Bool { @from == @to }
 
@@ -80,41 +46,23 @@ fn Tube.line(self) -> Text {
   "tube {@color} {if is_standard { "{@coats.size}" } else { @coats.join(" ") }}\n"
 }
 
-pub fn piece_of(fiber: Str) -> Piece {
-  pieces.first_where(piece => piece.name == fiber.cut('.').0) else panic("no such piece")
+pub fn Building.piece_of(self, fiber: Str) -> Piece {
+  @pieces.first_where(piece => piece.name == fiber.cut('.').0) else panic("no such piece")
 }
 
-pub fn fibers_in(place: Str) -> List<Text> {
-  pieces.filter(piece => piece.from == place or piece.to == place).flat_map(piece => piece.fibers())
+pub fn Building.fibers_in(self, place: Str) -> List<Text> {
+  @pieces
+    .filter(piece => piece.from == place or piece.to == place)
+    .flat_map(piece => piece.fibers())
 }
 
-pub fn Building.new(repairs: [Repair]) -> Building {
-  var building = Building {}
-  for repair in repairs {
-    match repair {
-      :splice(in_x, one, other, length) => {
-        place = if in_x { "x" } else { "y" }
-        ends = fibers_in(place)
-        for step in 0..length {
-          building.splice_if_free(
-            place,
-            ends[(one + step) % ends.size],
-            ends[(other + step) % ends.size],
-          )
-        }
-      }
-      :snap(choice) => {
-        fiber = pieces.flat_map(piece => piece.fibers())[choice]
-        if not piece_of(fiber).is_splitter() { building.broken.push(fiber) }
-      }
-    }
-  }
-
-  for (place, one, other) in first_wiring { building.splice_if_free(place, one, other) }
-  building
+// In the order that cables first name them.
+pub fn Building.apartments(self) -> List<Text> {
+  places = @pieces.flat_map(piece => [piece.from, piece.to])
+  Set.of(places).keys().filter_map(place => "{try place.strip_prefix("apartment ")}")
 }
 
-fn Building.splice_if_free(edit self, place: Str, one: Str, other: Str) {
+pub fn Building.splice_if_free(edit self, place: Str, one: Str, other: Str) {
   if one != other and @mate(place, one) is none and @mate(place, other) is none {
     @splices.push((place, one, other))
   }
@@ -131,7 +79,7 @@ pub fn Building.mate(self, place: Str, fiber: Str) -> Text? {
 
 pub fn Building.listing(self) -> Text {
   var text = ""
-  for piece in pieces.filter(each => not each.is_splitter()) {
+  for piece in @pieces.filter(each => not each.is_splitter()) {
     text += "cable {piece.name} from {piece.from} to {piece.to}\n"
       + piece.tubes.map(tube => tube.line()).join("")
     for fiber in @broken {
@@ -139,16 +87,16 @@ pub fn Building.listing(self) -> Text {
     }
   }
 
-  for place in enclosures {
+  for place in @enclosures {
     text += "enclosure {place}\n"
-    for piece in pieces {
+    for piece in @pieces {
       if piece.is_splitter() and piece.from == place {
         text += "splitter {piece.name} 1:{piece.outputs}\n"
       }
     }
 
     for (at, one, other) in @splices {
-      if at == place { text += "splice {one} to {other}\n" }
+      if at == place { text += "splice {one} to {@name_by_colors(other)}\n" }
     }
   }
 
@@ -180,7 +128,7 @@ pub fn Piece.far_end(self, near: Str) -> Text {
 // Shines a light out of each end of every fiber, even a broken one, and lists where it gets to.
 pub fn Building.beams(self) -> List<Beam> {
   var beams = List<Beam>()
-  for piece in pieces {
+  for piece in @pieces {
     for place in Set.of([piece.from, piece.to]) {
       for fiber in piece.fibers() {
         is_lit = piece.far_end(place) == "incoming" and not @broken.has(fiber)
@@ -200,8 +148,8 @@ fn Building.shine_on(self, take so_far: List<Exit>) -> List<List<Exit>> {
     .flat_map(exit => @shine_on(so_far + [exit]))
 }
 
-fn Building.shine_into(self, fiber: Str, place: Str) -> List<Exit> {
-  piece = piece_of(fiber)
+pub fn Building.shine_into(self, fiber: Str, place: Str) -> List<Exit> {
+  piece = @piece_of(fiber)
   if @broken.has(fiber) { return [] }
   if not piece.is_splitter() { return [Exit { fiber, place: piece.far_end(place) }] }
   if not fiber.ends_with(".in") { return [] }
@@ -209,9 +157,22 @@ fn Building.shine_into(self, fiber: Str, place: Str) -> List<Exit> {
 }
 
 // The report names a tube by its color, unless its cable has two of that color.
-pub fn printed_name(fiber: Str) -> Text {
+pub fn Building.printed_name(self, fiber: Str) -> Text {
   [cable, tube, number] = fiber.split('.').list() else return fiber
-  colors = piece_of(fiber).tubes.map(each => each.color)
-  color = colors[(tube.to_int() else panic("the model numbers its tubes")) - 1]
+  colors = @piece_of(fiber).tubes.map(each => each.color)
+  color = colors[position(tube)]
   if colors.count(each => each == color) == 1 { "{cable}.{color}.{number}" } else { fiber }
+}
+
+// A listing may name the fiber by its color too, unless its tube has two of that color.
+fn Building.name_by_colors(self, fiber: Str) -> Text {
+  [cable, tube, number] = fiber.split('.').list() else return fiber
+  coats = @piece_of(cable).tubes[position(tube)].coats
+  coat = coats[position(number)]
+  printed = @printed_name(fiber)
+  if coats.count(each => each == coat) == 1 { "{printed.cut_last('.').0}.{coat}" } else { printed }
+}
+
+fn position(number: Str) -> Int {
+  (number.to_int() else panic("the model's names are numbers")) - 1
 }

@@ -1,6 +1,7 @@
 // Compares what can be read from the finished sheets and the report with the model.
+import ./buildings { Repair }
 import ./listing
-import ./model { Beam, Building, Exit, Repair }
+import ./model { Beam, Building, Exit }
 import ./network { EnclosureId }
 import ./reading { Part, Reading }
 import ./report
@@ -9,8 +10,8 @@ import ./survey { Survey }
 
 // Each fiber comes out of its own tube, in numbered order, with its own color and that color's
 // name.
-fn check_fibers(part: Part) {
-  piece = model.piece_of(part.name)
+fn check_fibers(building: Building, part: Part) {
+  piece = building.piece_of(part.name)
   expect part.rows.map(row => row.fiber) == piece.fibers()
   expect part.rows.map(row => row.coat) == piece.coats()
   for row in part.rows {
@@ -46,7 +47,7 @@ fn next_fiber(fiber: Str) -> Text {
 fn check_splices(building: Building, place: Str, shown: Reading) {
   drawn_ends = shown.routes.flat_map(route => route.map(pair => pair.0) + route.map(pair => pair.1))
   expect drawn_ends.sorted()
-    == model.fibers_in(place).filter(fiber => building.mate(place, fiber) is not none).sorted()
+    == building.fibers_in(place).filter(fiber => building.mate(place, fiber) is not none).sorted()
   for route in shown.routes {
     for at, (one, other) in route {
       expect building.mate(place, one) == other
@@ -62,22 +63,22 @@ fn check_splices(building: Building, place: Str, shown: Reading) {
   }
 }
 
-fn apartments_reached_by(beams: [Beam]) -> Text {
-  model.apartments.filter(name => beams.any(beam => beam.ends_in(name))).join(", ")
+fn apartments_reached_by(building: Building, beams: [Beam]) -> Text {
+  building.apartments().filter(name => beams.any(beam => beam.ends_in(name))).join(", ")
 }
 
 // Returns the words and their style.
 fn expected_label(building: Building, beams: [Beam], fiber: Str) -> (Text, Text) {
   through = beams.filter(beam => beam.passes(fiber))
-  served = apartments_reached_by(through.filter(beam => beam.is_lit))
+  served = apartments_reached_by(building, through.filter(beam => beam.is_lit))
   if served != "" { return (served, "bold ink") }
 
-  beyond = apartments_reached_by(through)
+  beyond = apartments_reached_by(building, through)
   if building.broken.has(fiber) {
     return (if beyond == "" { "broken" } else { "broken, to {beyond}" }, "bold red ink")
   }
 
-  is_spliced = model.enclosures.any(place => building.mate(place, fiber) is not none)
+  is_spliced = building.enclosures.any(place => building.mate(place, fiber) is not none)
   if beyond != "" and (is_spliced or fiber.ends_with(".in")) {
     return ("dark, to {beyond}", "bold red ink")
   }
@@ -86,7 +87,7 @@ fn expected_label(building: Building, beams: [Beam], fiber: Str) -> (Text, Text)
 }
 
 fn check_labels(building: Building, beams: [Beam], place: Str, shown: Reading) {
-  expect shown.rows().map(row => row.fiber).sorted() == model.fibers_in(place).sorted()
+  expect shown.rows().map(row => row.fiber).sorted() == building.fibers_in(place).sorted()
   for row in shown.rows() {
     expect (row.label, row.label_style) == expected_label(building, beams, row.fiber)
   }
@@ -96,8 +97,8 @@ fn place_name(place: Str) -> Text {
   if place == "incoming" { "the incoming line" } else { place }
 }
 
-fn expected_detail(beams: [Beam], place: Str, part: Part) -> Text {
-  piece = model.piece_of(part.name)
+fn expected_detail(building: Building, beams: [Beam], place: Str, part: Part) -> Text {
+  piece = building.piece_of(part.name)
   if piece.is_splitter() { return "splitter 1:{piece.outputs}" }
 
   far = piece.far_end(place)
@@ -109,17 +110,17 @@ fn expected_detail(beams: [Beam], place: Str, part: Part) -> Text {
   "{direction} {place_name(far)}{if is_cut_off { ", NOT SERVED" } else { "" }}"
 }
 
-fn printed_path(beam: Beam) -> Text {
-  beam.exits.reversed().map(exit => model.printed_name(exit.fiber)).join(" < ")
+fn printed_path(building: Building, beam: Beam) -> Text {
+  beam.exits.reversed().map(exit => building.printed_name(exit.fiber)).join(" < ")
 }
 
 // Says why no light comes to the start of a beam, which can't be made any longer.
 fn reason_for_dark(building: Building, start: Exit) -> Text {
-  piece = model.piece_of(start.fiber)
+  piece = building.piece_of(start.fiber)
   far = piece.far_end(start.place)
   if building.broken.has(start.fiber) { return "which is broken" }
   if start.fiber.ends_with(".in") { return "so that splitter is backwards" }
-  if not model.enclosures.has(far) { return "which comes from {far}" }
+  if not building.enclosures.has(far) { return "which comes from {far}" }
   entry = if piece.is_splitter() { "{piece.name}.in" } else { start.fiber }
   if building.mate(far, entry) is not none { return "and round in a circle" }
   "{if piece.is_splitter() { "whose splitter's input" } else { "which" }} isn't spliced in {far}"
@@ -128,9 +129,9 @@ fn reason_for_dark(building: Building, start: Exit) -> Text {
 // If an apartment isn't served, any of its longest paths will do.
 fn allowed_lines(building: Building, beams: [Beam], name: Str) -> List<Text> {
   own = beams.filter(beam => beam.ends_in(name))
-  for fiber in model.fibers_in("apartment {name}") {
+  for fiber in building.fibers_in("apartment {name}") {
     if own.first_where(beam => beam.is_lit and beam.exits.last()?.fiber == fiber) is some(first) {
-      return ["{name} served {printed_path(first)} < incoming line"]
+      return ["{name} served {printed_path(building, first)} < incoming line"]
     }
   }
 
@@ -138,31 +139,37 @@ fn allowed_lines(building: Building, beams: [Beam], name: Str) -> List<Text> {
   own
     .filter(beam => beam.exits.size == longest)
     .map(
-      beam => "{name} NOT SERVED {printed_path(beam)}, {reason_for_dark(building, beam.exits[0])}"
+      beam => "{name} NOT SERVED {printed_path(building, beam)}, {reason_for_dark(building, beam.exits[0])}"
     )
 }
 
 fn check_report(building: Building, beams: [Beam], printed: Str) {
   lines = printed.lines().map(line => line.words().list().join(" "))
-  total = model.apartments.size
+  total = building.apartments().size
   expect lines.size == total + 1
-  for at, name in model.apartments { expect allowed_lines(building, beams, name).has(lines[at]) }
+  for at, name in building.apartments() {
+    expect allowed_lines(building, beams, name).has(lines[at])
+  }
 
-  served = model.apartments.count(name => beams.any(beam => beam.is_lit and beam.ends_in(name)))
+  served =
+    building.apartments().count(name => beams.any(beam => beam.is_lit and beam.ends_in(name)))
   expect lines[total] == "{served} of {total.with_noun("apartment", "apartments")} served"
 }
 
-test "after any repairs, the sheets and the report show what the model does" (
-  repairs: List<Repair>,
-) {
-  building = Building(repairs)
+// Returns all that was shown, so that a test can tell what it has tried.
+fn check(building: Building) -> Text {
   beams = building.beams()
   survey = Survey(listing.parse(building.listing()))
+  expect survey.net.enclosures.map(enclosure => enclosure.name) == building.enclosures
+  var output = report.describe(survey)
+  check_report(building, beams, output)
   for id: EnclosureId, enclosure in survey.net.enclosures {
-    shown = Reading(sheet.draw(survey, id))
+    picture = sheet.draw(survey, id)
+    output += picture
+    shown = Reading(picture)
     for part in shown.parts {
-      check_fibers(part)
-      expect part.detail == expected_detail(beams, enclosure.name, part)
+      check_fibers(building, part)
+      expect part.detail == expected_detail(building, beams, enclosure.name, part)
     }
 
     check_marks(building, enclosure.name, shown)
@@ -170,5 +177,44 @@ test "after any repairs, the sheets and the report show what the model does" (
     check_labels(building, beams, enclosure.name, shown)
   }
 
-  check_report(building, beams, report.describe(survey))
+  output
+}
+
+test "after any repairs, the sheets and the report show what the model does" (
+  repairs: List<Repair>,
+) {
+  _ = check(buildings.repaired(repairs))
+}
+
+test "in any building, the sheets and the report show what the model does" (seed: u64) {
+  _ = check(buildings.generated(seed))
+}
+
+// A quick run tries few seeds, and a change to the generator could leave a case out unnoticed.
+test "the first buildings have every kind of label, band and reason" {
+  set_time_limit(120s)
+  output = List.filled_by(60, seed => check(buildings.generated(u64(seed)))).join("")
+  kinds = [
+    ">spare<",
+    ">unused<",
+    ">broken<",
+    ">broken, to ",
+    ">dark, to ",
+    ",</text>",
+    ">×2<",
+    ">×5<",
+    ">24 aqua+ring<",
+    ">25 ",
+    " black+ring<",
+    " clear<",
+    "< incoming line",
+    "which is broken",
+    "which isn't spliced",
+    "input isn't spliced",
+    "from nowhere\n",
+    "comes from apartment",
+    "is backwards",
+    "in a circle",
+  ]
+  expect kinds.filter(kind => not output.contains(kind)) == []
 }

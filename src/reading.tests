@@ -16,7 +16,7 @@ pub data Row {
 }
 
 pub data Tube { tag: Text, color: Text, mouth: Point }
-pub data Part { name: Text, detail: Text, tubes: List<Tube>, rows: List<Row> = [] }
+pub data Part { name: Text, detail: Text, top: Int, tubes: List<Tube>, rows: List<Row> = [] }
 
 // A route is the pairs of fibers that it joins, from the top down.
 pub data Reading { parts: List<Part> = [], routes: List<List<(Text, Text)>> = [] }
@@ -37,7 +37,29 @@ pub fn Reading.new(picture: Str) -> Reading {
   }
 
   expect Set.of(reading.rows().map(row => row.tip)).size == reading.rows().size
+  check_spacing(reading.parts, page_size(picture))
   reading
+}
+
+fn page_size(picture: Str) -> Point {
+  for token in html.tokenizer(picture) {
+    if token is :start(tag) {
+      return Point { x: number_in(tag, "width"), y: number_in(tag, "height") }
+    }
+  }
+
+  panic("a picture has a root")
+}
+
+// Every fiber is on the page, and no cable or splitter is drawn over another in its column.
+fn check_spacing(parts: [Part], page: Point) {
+  var last_line_by_column = Map<Int, Int>()
+  for part in parts.sorted_by(each => each.top) {
+    expect part.rows.all(row => 0 < row.tip.x < page.x and part.top < row.tip.y < page.y)
+    last = part.rows[part.rows.size - 1].tip
+    expect part.top > (last_line_by_column.get(last.x) else 0)
+    last_line_by_column[last.x] = last.y
+  }
 }
 
 // The widths of the strokes tell them apart.
@@ -55,7 +77,7 @@ fn read_part(group: Drawn) -> Part {
 
   heading = group.words.filter(words => words.is_heading)
   expect heading.size == 2
-  Part { name: heading[0].text, detail: heading[1].text, tubes }
+  Part { name: heading[0].text, detail: heading[1].text, top: heading[0].y, tubes }
 }
 
 fn Part.add_row(edit self, group: Drawn, fan: [Stroke]) {
@@ -64,7 +86,7 @@ fn Part.add_row(edit self, group: Drawn, fan: [Stroke]) {
   expect feed.color == line.color
 
   // A row's words are between its own line and the one above, so they can't be read as another's.
-  above = @rows.last()?.tip.y else 0
+  above = @rows.last()?.tip.y else @top
   expect group.words.all(words => above < words.y < line.end.y)
   expect group.dots.all(dot => dot == Dot { center: line.end, color: "white" })
 

@@ -1,0 +1,171 @@
+// Buildings for the model: a small one with generated repairs, and any that a seed gives.
+import random { Rng }
+import ./model { Building, Exit, Piece, Tube, color_code }
+
+fn standard_tube(color: Str) -> Tube { Tube { color, coats: color_code[..3] } }
+
+const pieces: List<Piece> = [
+  Piece { name: "street", from: "incoming", to: "x", tubes: [standard_tube("red")] },
+  Piece {
+    name: "up",
+    from: "x",
+    to: "y",
+    tubes: [
+      standard_tube("green"),
+      Tube { color: "yellow", coats: ["red", "red+ring", "black+ring"] },
+    ],
+  },
+  Piece { name: "down", from: "y", to: "x", tubes: [standard_tube("blue")] },
+  Piece { name: "a", from: "x", to: "apartment A", tubes: [standard_tube("white")] },
+  Piece { name: "b", from: "apartment B", to: "y", tubes: [standard_tube("white")] },
+  Piece { name: "c", from: "y", to: "apartment C", tubes: [standard_tube("black")] },
+  Piece { name: "S", from: "x", to: "x", outputs: 3 },
+  Piece { name: "T", from: "y", to: "y", outputs: 3 },
+]
+
+// These serve every apartment. They're made last, wherever the repairs have left both ends free.
+const first_wiring: List<(Text, Text, Text)> = [
+  ("x", "street.1.1", "S.in"),
+  ("x", "S.1", "a.1.1"),
+  ("x", "S.2", "up.2.1"),
+  ("x", "S.3", "up.2.2"),
+  ("y", "up.2.1", "T.in"),
+  ("y", "T.1", "b.1.2"),
+  ("y", "T.3", "c.1.1"),
+]
+
+pub type Choice = Int where 0 <= it < 29
+pub type Length = Int where 1 <= it <= 3
+pub type Repair = splice(in_x: Bool, Choice, Choice, Length) | snap(Choice)
+
+pub fn repaired(repairs: [Repair]) -> Building {
+  var building = Building { enclosures: ["x", "y"], pieces }
+  for repair in repairs {
+    match repair {
+      :splice(in_x, one, other, length) => {
+        place = if in_x { "x" } else { "y" }
+        ends = building.fibers_in(place)
+        for step in 0..length {
+          building.splice_if_free(
+            place,
+            ends[(one + step) % ends.size],
+            ends[(other + step) % ends.size],
+          )
+        }
+      }
+      :snap(choice) => {
+        fiber = pieces.flat_map(piece => piece.fibers())[choice]
+        if not building.piece_of(fiber).is_splitter() { building.broken.push(fiber) }
+      }
+    }
+  }
+
+  for (place, one, other) in first_wiring { building.splice_if_free(place, one, other) }
+  building
+}
+
+const color_names: List<Text> = color_code[..12] + ["clear"]
+
+// The long ones make labels wrap.
+const doors: List<Text> = [
+  "1A", "1B", "2.01", "3/4", "Garden-flat-North", "Caretaker's-lodge", "Süd",
+]
+
+pub fn generated(seed: u64) -> Building {
+  var rng = random.new(seed)
+  enclosures = List.filled_by(rng.between(1, 4), at => "box-{at + 1}")
+  var building = Building { enclosures, pieces: any_cables(edit rng, enclosures) }
+  for place in enclosures {
+    for n in 0..rng.below(3) {
+      building.pieces.push(Piece {
+        name: "S{n}-{place}",
+        from: place,
+        to: place,
+        outputs: rng.between(2, 8),
+      })
+    }
+  }
+
+  for _ in 0..rng.below(5) {
+    splice_any_run(edit building, edit rng, pick(edit rng, enclosures))
+  }
+
+  lead_light_on(edit building, edit rng)
+  for _ in 0..rng.below(12) {
+    splice_any_run(edit building, edit rng, pick(edit rng, enclosures))
+  }
+
+  breakable = building.pieces.filter(piece => not piece.is_splitter())
+  for _ in 0..rng.below(5) {
+    building.broken.push(pick(edit rng, pick(edit rng, breakable).fibers()))
+  }
+
+  building
+}
+
+fn pick<T: Copy>(edit rng: Rng, choices: [T]) -> T {
+  rng.choice(choices) else panic("there's always a choice")
+}
+
+// Feeds, risers and drops, and then a few cables between any two places, listed in any order.
+fn any_cables(edit rng: Rng, enclosures: [Text]) -> List<Piece> {
+  apartments = doors.map(door => "apartment {door}")
+  var routes = List<List<Text>>()
+  for _ in 0..rng.between(1, 2) { routes.push(["incoming", pick(edit rng, enclosures)]) }
+  for at in 1..enclosures.size {
+    routes.push([pick(edit rng, enclosures[..at]), enclosures[at]])
+  }
+
+  for _ in 0..rng.between(1, 9) {
+    routes.push([pick(edit rng, enclosures), pick(edit rng, apartments)])
+  }
+
+  anywhere = enclosures + apartments[..2] + ["incoming", "nowhere"]
+  for _ in 0..rng.below(4) { routes.push(rng.sample(anywhere, 2)) }
+
+  rng.shuffle(edit routes)
+  var cables = List<Piece>()
+  for at, edit ends in routes {
+    rng.shuffle(edit ends)
+    tubes = List.filled_by(pick(edit rng, [1, 1, 1, 2, 3]), _ => any_tube(edit rng))
+    cables.push(Piece { name: "c{at}", from: ends[0], to: ends[1], tubes })
+  }
+
+  cables
+}
+
+fn any_tube(edit rng: Rng) -> Tube {
+  color = pick(edit rng, color_names)
+  size = if rng.chance(0.1) { rng.between(5, 26) } else { rng.between(1, 4) }
+  if size <= color_code.size and rng.chance(0.7) {
+    return Tube { color, coats: color_code[..size] }
+  }
+
+  Tube { color, coats: List.filled_by(size, _ => pick(edit rng, color_code + ["clear"])) }
+}
+
+// The run may be reversed, or go on into the next tube.
+fn splice_any_run(edit building: Building, edit rng: Rng, place: Str) {
+  ends = building.fibers_in(place)
+  (one, other) = (rng.below(ends.size), rng.below(ends.size))
+  direction = pick(edit rng, [1, 1, 1, -1])
+  for step in 0..rng.between(1, 6) {
+    if ends.get(one + step) is some(this) and ends.get(other + direction * step) is some(that) {
+      building.splice_if_free(place, this, that)
+    }
+  }
+}
+
+// Splices lit ends onward, since few apartments would be served by chance.
+fn lead_light_on(edit building: Building, edit rng: Rng) {
+  var lit = building.fibers_in("incoming").flat_map(fiber => building.shine_into(fiber, "incoming"))
+  for _ in 0..rng.below(40) {
+    lit.retain(exit => building.enclosures.has(exit.place))
+    if lit.is_empty() { return }
+    Exit { fiber, place } = lit.remove(rng.below(lit.size))
+    piece = pick(edit rng, building.pieces.filter(each => each.from == place or each.to == place))
+    onward = if piece.is_splitter() { "{piece.name}.in" } else { pick(edit rng, piece.fibers()) }
+    building.splice_if_free(place, fiber, onward)
+    if building.mate(place, fiber) is some(mate) { lit += building.shine_into(mate, place) }
+  }
+}
