@@ -78,11 +78,7 @@ fn Reader.add_cable(edit self, section: Section) {
   id = CableId.at(@network.cables, @network.cables.size - 1)
   @cables[key] = id
   for end in ends {
-    match end {
-      :enclosure(enclosure) => @network.enclosures[enclosure].parts.push(:cable(id))
-      :apartment(apartment) => @network.apartments[apartment].cables.push(id)
-      :incoming | :nowhere => {}
-    }
+    if end is :enclosure(enclosure) { @network.enclosures[enclosure].parts.push(:cable(id)) }
   }
 
   for line in section.body {

@@ -19,7 +19,7 @@ test "reads cables and enclosures in any order, whatever the case of their names
   expect net.building == "Linden Court"
   expect net.enclosures.map(each => (each.name, each.location, each.parts.size))
     == [("hall", "Shaft #2", 1)]
-  expect net.apartments.map(each => (each.name, each.cables.size)) == [("1a", 2)]
+  expect net.apartments.map(each => each.name) == ["1a"] and net.cables[0].to is :apartment(_)
   expect net.cables[0].tubes == [
     Tube { color: :white, coats: [Coat { color: :red }, Coat { color: :green, is_ringed: true }] },
   ]

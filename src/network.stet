@@ -25,7 +25,7 @@ pub data Tube { color: Color, coats: List<Coat> }
 pub data Cable { name: Text, from: Place, to: Place, tubes: List<Tube> }
 pub data Splitter { name: Text, outputs: Size }
 pub data Enclosure { name: Text, location: Text, parts: List<Part> = [] }
-pub data Apartment { name: Text, cables: List<CableId> = [] }
+pub data Apartment { name: Text }
 
 pub data Network {
   building: Text = "",
@@ -65,9 +65,42 @@ pub fn Network.fiber_count(self, group: Group) -> Size {
   }
 }
 
+// Whether this is one of the cable's fibers.
+pub spec fn Network.is_in_cable(self, fiber: Fiber, cable: CableId) -> Bool {
+  :tube(id, at) = fiber.group else return false
+  tube = @cables.get(Int(id))?.tubes.get(at) else return false
+  id == cable and 1 <= fiber.number <= tube.coats.size
+}
+
 pub fn Network.fibers(self, part: Part) -> List<Fiber> {
-  @groups(part)
-    .flat_map(group => List.filled_by(@fiber_count(group), at => Fiber { group, number: at + 1 }))
+  claim if part is :cable(id) {
+    every fiber: Fiber { result.has(fiber) == @is_in_cable(fiber, id) }
+  }
+
+  groups = @groups(part)
+  prove if part is :cable(id) {
+    every at in 0..@cables[id].tubes.size { groups[at] == :tube(id, at) }
+  }
+
+  prove every fiber: Fiber {
+    if part is :cable(id) and @is_in_cable(fiber, id) and fiber.group is :tube(_, at) {
+      groups[at] == fiber.group
+    }
+  }
+
+  groups.flat_map(group => @fibers_in(group))
+}
+
+fn Network.fibers_in(self, group: Group) -> List<Fiber> {
+  claim every fiber: Fiber {
+    result.has(fiber) == (fiber.group == group and 1 <= fiber.number <= @fiber_count(group))
+  } by {
+    prove if fiber.group == group and 1 <= fiber.number <= result.size {
+      result[fiber.number - 1] == fiber
+    }
+  }
+
+  List.filled_by(@fiber_count(group), at => Fiber { group, number: at + 1 })
 }
 
 test "a splitter's fibers are its input and then its outputs" {

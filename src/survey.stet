@@ -14,25 +14,45 @@ pub data Lead { apartment: ApartmentId, trace: Trace }
 
 pub type Survey {
   pub readonly net: Network,
-  leads: List<Lead> = [],
-  leads_of: Map<ApartmentId, List<Size>> = Map(),
-  leads_through: Map<Fiber, List<Size>> = Map(),
-  outlets: Set<End> = Set(),
+  leads: List<Lead>,
+  leads_of: Map<ApartmentId, List<Size>>,
+  leads_through: Map<Fiber, List<Size>>,
+  outlets: Set<End>,
 }
   claim every lead in @leads { is_sound(@net, lead) }
-  claim every apartment, positions in @leads_of {
-    every at in positions { at < @leads.size and @leads[at].apartment == apartment }
-  }
-  claim every fiber, positions in @leads_through {
-    every at in positions { at < @leads.size and passes(@leads[at].trace.path, fiber) }
-  }
+  claim has_every_path(@net, @leads)
+  claim is_index_by_apartment(@leads_of, @leads)
+  claim is_index_by_fiber(@leads_through, @leads)
+
+// Whether this is the end of a cable's fiber in the apartment.
+spec fn enters(net: Network, end: End, apartment: ApartmentId) -> Bool {
+  :tube(id, _) = end.fiber.group else return false
+  cable = net.cables.get(Int(id)) else return false
+  end.place == :apartment(apartment)
+    and (cable.from == end.place or cable.to == end.place)
+    and net.is_in_cable(end.fiber, id)
+}
 
 spec fn joins_to_line(net: Network, path: [End], apartment: ApartmentId) -> Bool {
-  reaches_line(net, path) and path[0].place == :apartment(apartment)
+  reaches_line(net, path) and enters(net, path[0], apartment)
 }
 
 spec fn is_sound(net: Network, lead: Lead) -> Bool {
   lead.trace.stop != :incoming or joins_to_line(net, lead.trace.path, lead.apartment)
+}
+
+spec fn follows(lead: Lead, path: [End], apartment: ApartmentId) -> Bool {
+  lead.apartment == apartment and lead.trace.stop == :incoming and lead.trace.path == path
+}
+
+spec fn has_every_path(net: Network, leads: [Lead]) -> Bool {
+  every apartment: ApartmentId {
+    every path: List<End> {
+      if joins_to_line(net, path, apartment) {
+        any lead in leads { follows(lead, path, apartment) }
+      }
+    }
+  }
 }
 
 // A path through one of a splitter's outputs goes through its input too.
@@ -43,26 +63,126 @@ spec fn passes(path: [End], fiber: Fiber) -> Bool {
 }
 
 pub fn Survey.new(take net: Network) -> Survey {
-  var starts = List<(ApartmentId, Fiber)>()
-  for id: ApartmentId, apartment in net.apartments {
-    for cable in apartment.cables {
-      starts += net.fibers(:cable(cable)).map(fiber => (id, fiber))
+  claim identical(result.net, old net)
+
+  leads = trace_apartments(net)
+  var outlets = Set<End>()
+  for lead in leads { outlets.extend(lead.trace.path) }
+  Survey {
+    leads_of: index_by_apartment(leads),
+    leads_through: index_by_fiber(leads),
+    net,
+    leads,
+    outlets,
+  }
+}
+
+fn trace_apartments(net: Network) -> List<Lead> {
+  claim every lead in result { is_sound(net, lead) }
+  claim has_every_path(net, result)
+
+  var leads = List<Lead>()
+  starts = ends_in_apartments(net).sorted_by(start => start.0)
+  for at, (apartment, start) in starts {
+    invariant leads.size == at
+    invariant every lead in leads { is_sound(net, lead) }
+    invariant every done in 0..at {
+      every path: List<End> {
+        if reaches_line(net, path) and path[0] == starts[done].1 {
+          follows(leads[done], path, starts[done].0)
+        }
+      }
+    }
+
+    leads.push(Lead { apartment, trace: tracing.trace_back(net, start) })
+  }
+
+  leads
+}
+
+fn ends_in_apartments(net: Network) -> List<(ApartmentId, End)> {
+  claim every (apartment, end) in result { enters(net, end, apartment) }
+  claim every apartment: ApartmentId {
+    every end: End {
+      if enters(net, end, apartment) { result.has((apartment, end)) }
     }
   }
 
-  var survey = Survey { net }
-  for (apartment, fiber) in starts { survey.add_lead(apartment, fiber) }
-  survey
+  var ends = List<(ApartmentId, End)>()
+  for id: CableId, cable in net.cables {
+    invariant every (apartment, end) in ends { enters(net, end, apartment) }
+    invariant every apartment: ApartmentId {
+      every end: End {
+        if enters(net, end, apartment) and end.fiber.group is :tube(done, _) and Int(done) < id {
+          ends.has((apartment, end))
+        }
+      }
+    }
+
+    ends += ends_in_apartment(net, id, cable.from) + ends_in_apartment(net, id, cable.to)
+  }
+
+  ends
 }
 
-fn Survey.add_lead(edit self, apartment: ApartmentId, start: Fiber) {
-  found = tracing.trace_back(@net, End { fiber: start, place: :apartment(apartment) })
-  fibers = fibers_on(found.path)
-  @outlets.extend(found.path)
-  at = @leads.size
-  @leads.push(Lead { apartment, trace: found })
-  @leads_of.get_or_insert(apartment, []).push(at)
-  for fiber in fibers { @leads_through.get_or_insert(fiber, []).push(at) }
+fn ends_in_apartment(net: Network, cable: CableId, place: Place) -> List<(ApartmentId, End)> {
+  claim every (apartment, end) in result {
+    place == :apartment(apartment) and end.place == place and net.is_in_cable(end.fiber, cable)
+  }
+
+  claim if place is :apartment(apartment) {
+    every fiber: Fiber {
+      if net.is_in_cable(fiber, cable) { result.has((apartment, End { fiber, place })) }
+    }
+  }
+
+  :apartment(apartment) = place else return []
+  net.fibers(:cable(cable)).map(fiber => (apartment, End { fiber, place }))
+}
+
+spec fn is_index_by_apartment(index: Map<ApartmentId, List<Size>>, leads: [Lead]) -> Bool {
+  every apartment, positions in index {
+    every at in positions { at < leads.size and leads[at].apartment == apartment }
+  }
+    and every at, lead in leads {
+      index.get(lead.apartment) is some(positions) and positions.has(at)
+    }
+}
+
+fn index_by_apartment(leads: [Lead]) -> Map<ApartmentId, List<Size>> {
+  claim is_index_by_apartment(result, leads)
+
+  var index = Map<ApartmentId, List<Size>>()
+  for at, lead in leads {
+    invariant is_index_by_apartment(index, leads[..at])
+
+    index.get_or_insert(lead.apartment, []).push(at)
+  }
+
+  index
+}
+
+spec fn is_index_by_fiber(index: Map<Fiber, List<Size>>, leads: [Lead]) -> Bool {
+  every fiber, positions in index {
+    every at in positions { at < leads.size and passes(leads[at].trace.path, fiber) }
+  }
+}
+
+fn index_by_fiber(leads: [Lead]) -> Map<Fiber, List<Size>> {
+  claim is_index_by_fiber(result, leads)
+
+  var index = Map<Fiber, List<Size>>()
+  for at, lead in leads {
+    invariant is_index_by_fiber(index, leads)
+
+    for fiber in fibers_on(lead.trace.path) {
+      invariant is_index_by_fiber(index, leads)
+
+      index.get_or_insert(fiber, []).push(at)
+    }
+  }
+
+  index
 }
 
 fn fibers_on(path: [End]) -> List<Fiber> {
@@ -88,9 +208,7 @@ pub fn Survey.brings_light(self, cable: CableId, place: Place) -> Bool {
 }
 
 pub fn Survey.is_served(self, apartment: ApartmentId) -> Bool {
-  claim if result {
-    any lead in @leads { joins_to_line(@net, lead.trace.path, apartment) }
-  }
+  claim result == any path: List<End> { joins_to_line(@net, path, apartment) }
 
   @leads_of[apartment].any(at => @leads[at].trace.stop == :incoming)
 }

@@ -69,6 +69,19 @@ pub fn trace_back(net: Network, start: End) -> Trace {
     is_dark(net, result.path)
   }
 
+  // So if any path from here reaches the line, it's the one that's found.
+  claim every other: List<End> {
+    if reaches_line(net, other) and other[0] == start {
+      result.stop == :incoming and result.path == other
+    }
+  } by {
+    if result.stop == :incoming {
+      only_one_path(net, result.path, other)
+    } else {
+      no_path_is_missed(net, result.path, other)
+    }
+  }
+
   var path: List<End> = [start], seen = Set.of([start]), end = start
   loop {
     invariant path.first() == start and path.last() == end
@@ -106,4 +119,13 @@ pub proof fn no_path_is_missed(net: Network, dark: [End], path: [End]) {
   claim not reaches_line(net, path)
 
   if path.size > 1 and feeds(net, path[1], path[0]) { no_path_is_missed(net, dark, path[1..]) }
+}
+
+// Light can get to an end in only one way, since an end has only one splice.
+proof fn only_one_path(net: Network, one: [End], other: [End]) {
+  require reaches_line(net, one) and reaches_line(net, other) and one[0] == other[0]
+
+  claim one == other
+
+  if one.size > 1 and other.size > 1 { only_one_path(net, one[1..], other[1..]) }
 }

@@ -1,10 +1,11 @@
 import ./helpers { box_with }
+import ./network { CableId }
 import ./references { fiber_name }
 
 // Traces the first fiber of apartment A.
 fn traced(lines: Str) -> (Text, Stop) {
   net = box_with(lines)
-  drop = net.apartments[0].cables[0]
+  drop = CableId.at(net.cables, 1)
   found = trace_back(net, End { fiber: net.fibers(:cable(drop))[0], place: net.cables[drop].to })
   (found.path.map(end => fiber_name(net, end.fiber)).join(" "), found.stop)
 }
