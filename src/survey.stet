@@ -58,7 +58,8 @@ spec fn has_every_path(net: Network, leads: [Lead]) -> Bool {
 // A path through one of a splitter's outputs goes through its input too.
 spec fn passes(path: [End], fiber: Fiber) -> Bool {
   any end in path {
-    end.fiber == fiber or (end.fiber.group is :outputs(id) and fiber.group == :input(id))
+    end.fiber == fiber
+      or (end.fiber.group is :outputs(id) and fiber == Fiber { group: :input(id), number: 1 })
   }
 }
 
@@ -163,9 +164,25 @@ fn index_by_apartment(leads: [Lead]) -> Map<ApartmentId, List<Size>> {
 }
 
 spec fn is_index_by_fiber(index: Map<Fiber, List<Size>>, leads: [Lead]) -> Bool {
+  lists_only_passing(index, leads) and lists_all_passing(index, leads)
+}
+
+spec fn lists_only_passing(index: Map<Fiber, List<Size>>, leads: [Lead]) -> Bool {
   every fiber, positions in index {
     every at in positions { at < leads.size and passes(leads[at].trace.path, fiber) }
   }
+}
+
+spec fn lists_all_passing(index: Map<Fiber, List<Size>>, leads: [Lead]) -> Bool {
+  every at, lead in leads {
+    every fiber: Fiber {
+      if passes(lead.trace.path, fiber) { lists(index, fiber, at) }
+    }
+  }
+}
+
+spec fn lists(index: Map<Fiber, List<Size>>, fiber: Fiber, at: Int) -> Bool {
+  index.get(fiber) is some(positions) and any each in positions { each == at }
 }
 
 fn index_by_fiber(leads: [Lead]) -> Map<Fiber, List<Size>> {
@@ -173,10 +190,12 @@ fn index_by_fiber(leads: [Lead]) -> Map<Fiber, List<Size>> {
 
   var index = Map<Fiber, List<Size>>()
   for at, lead in leads {
-    invariant is_index_by_fiber(index, leads)
+    invariant lists_only_passing(index, leads) and lists_all_passing(index, leads[..at])
 
-    for fiber in fibers_on(lead.trace.path) {
-      invariant is_index_by_fiber(index, leads)
+    fibers = fibers_on(lead.trace.path)
+    for step, fiber in fibers {
+      invariant lists_only_passing(index, leads) and lists_all_passing(index, leads[..at])
+      invariant every done in fibers[..step] { lists(index, done, at) }
 
       index.get_or_insert(fiber, []).push(at)
     }
@@ -186,10 +205,12 @@ fn index_by_fiber(leads: [Lead]) -> Map<Fiber, List<Size>> {
 }
 
 fn fibers_on(path: [End]) -> List<Fiber> {
-  claim every fiber in result { passes(path, fiber) }
+  claim every fiber: Fiber { result.has(fiber) == passes(path, fiber) }
 
   var fibers = List<Fiber>()
-  for end in path {
+  for at, end in path {
+    invariant every fiber: Fiber { fibers.has(fiber) == passes(path[..at], fiber) }
+
     fibers.push(end.fiber)
     if end.fiber.group is :outputs(id) { fibers.push(Fiber { group: :input(id), number: 1 }) }
   }
@@ -214,9 +235,14 @@ pub fn Survey.is_served(self, apartment: ApartmentId) -> Bool {
 }
 
 pub fn Survey.use_of(self, end: End) -> Use {
-  claim if result is :serves(apartments) {
-    every apartment in apartments { @is_served_through(apartment, end.fiber) }
+  // A fiber serves just the apartments whose paths it's on. If there are any, it's marked no other
+  // way.
+  claim every apartment: ApartmentId {
+    (result is :serves(apartments) and apartments.has(apartment))
+      == is_served_through(@net, apartment, end.fiber)
   }
+
+  claim result is not :serves([])
 
   // Taking a spare never means cutting a splice, here or at the fiber's other end.
   claim if result == :spare {
@@ -228,6 +254,15 @@ pub fn Survey.use_of(self, end: End) -> Use {
       not @net.splices.mates.has(End { ..end, place })
     }
   }
+
+  // A tube's fiber or a splitter's output that connects to nothing is a spare, unless it's lit.
+  claim if result is not :serves(_)
+      and end.fiber.group is not :input(_)
+      and connects_to_nothing(@net, end) {
+    result == :spare
+  }
+
+  claim if result is not :serves(_) { (result is :broken(_)) == @net.broken.has(end.fiber) }
 
   served = @apartments_through(end.fiber, with_line: true)
   if not served.is_empty() { return :serves(served) }
@@ -241,20 +276,35 @@ pub fn Survey.use_of(self, end: End) -> Use {
   if cut_off.is_empty() { :unused } else { :dark(cut_off) }
 }
 
-spec fn Survey.is_served_through(self, apartment: ApartmentId, fiber: Fiber) -> Bool {
-  any lead in @leads {
-    joins_to_line(@net, lead.trace.path, apartment) and passes(lead.trace.path, fiber)
-  }
+spec fn connects_to_nothing(net: Network, end: End) -> Bool {
+  not net.broken.has(end.fiber)
+    and every spliced, _ in net.splices.mates { spliced.fiber != end.fiber }
+}
+
+spec fn is_served_through(net: Network, apartment: ApartmentId, fiber: Fiber) -> Bool {
+  any path: List<End> { joins_to_line(net, path, apartment) and passes(path, fiber) }
 }
 
 fn Survey.apartments_through(self, fiber: Fiber, with_line: Bool) -> List<ApartmentId> {
   claim if with_line {
-    every apartment in result { @is_served_through(apartment, fiber) }
+    every apartment: ApartmentId {
+      result.has(apartment) == is_served_through(@net, apartment, fiber)
+    }
   }
 
   positions = @leads_through.get(fiber) else return []
   var apartments = List<ApartmentId>()
-  for at in positions {
+  for step, at in positions {
+    invariant if with_line {
+      every apartment in apartments { is_served_through(@net, apartment, fiber) }
+    }
+
+    invariant if with_line {
+      every done in positions[..step] {
+        @leads[done].trace.stop != :incoming or apartments.has(@leads[done].apartment)
+      }
+    }
+
     lead = @leads[at]
 
     // An apartment's leads are next to each other, so only the last one can be a repeat.
