@@ -72,10 +72,19 @@ pub spec fn Network.is_in_cable(self, fiber: Fiber, cable: CableId) -> Bool {
   id == cable and 1 <= fiber.number <= tube.coats.size
 }
 
-pub fn Network.fibers(self, part: Part) -> List<Fiber> {
-  claim if part is :cable(id) {
-    every fiber: Fiber { result.has(fiber) == @is_in_cable(fiber, id) }
+pub spec fn Network.is_in_part(self, fiber: Fiber, part: Part) -> Bool {
+  match part {
+    :cable(id) => @is_in_cable(fiber, id)
+    :splitter(id) => {
+      splitter = @splitters.get(Int(id)) else return false
+      (fiber.group == :input(id) and fiber.number == 1)
+        or (fiber.group == :outputs(id) and 1 <= fiber.number <= splitter.outputs)
+    }
   }
+}
+
+pub fn Network.fibers(self, part: Part) -> List<Fiber> {
+  claim every fiber: Fiber { result.has(fiber) == @is_in_part(fiber, part) }
 
   groups = @groups(part)
   prove if part is :cable(id) {
