@@ -64,6 +64,13 @@ fn block_for(survey: Survey, place: Place, part: Part) -> Block {
 }
 
 fn bundle_for(survey: Survey, place: Place, group: Group, edit offset: Int) -> Bundle {
+  // Every fiber gets a row, which has that fiber's own use and splice.
+  claim result.group == group and result.rows.size == survey.net.fiber_count(group)
+  claim every row in result.rows {
+    end = End { fiber: row.fiber, place }
+    row.use == survey.use_of(end) and row.mate == survey.net.splices.mates.get(end)?.fiber
+  }
+
   var rows = List<Row>()
   for at in 0..survey.net.fiber_count(group) {
     invariant every row in rows { row.offset <= offset }
