@@ -25,7 +25,8 @@ pub fn Reading.rows(self) -> List<Row> { @parts.flat_map(part => part.rows) }
 
 pub fn Reading.new(picture: Str) -> Reading {
   var reading = Reading {}, fan = List<Stroke>()
-  for group in groups_in(picture) {
+  groups = groups_in(picture)
+  for group in groups {
     match group.class {
       "fiber" => reading.parts[reading.parts.size - 1].add_row(group, fan)
       "route" => reading.routes.push(fibers_joined_by(group, reading.rows()))
@@ -38,6 +39,7 @@ pub fn Reading.new(picture: Str) -> Reading {
 
   expect Set.of(reading.rows().map(row => row.tip)).size == reading.rows().size
   check_spacing(reading.parts, page_size(picture))
+  check_routes_apart(groups.filter(group => group.class == "route"))
   reading
 }
 
@@ -137,12 +139,56 @@ fn strands_across(route: Drawn) -> List<Stroke> {
   List.filled_by(these.size, at => Stroke { ..these[at], end: those[at].start })
 }
 
+// A straight piece of a route, from `low` to `high` along a line that's at `offset`.
+data Stretch { is_upright: Bool, offset: Int, low: Int, high: Int }
+
+fn stretches_of(route: Drawn) -> List<Stretch> {
+  points = (route.strokes_of(band_width) + route.strokes_of(fiber_width))[0].points
+  List
+    .filled_by(points.size - 1, at => {
+      (a, b) = (points[at], points[at + 1])
+      expect a.x == b.x or a.y == b.y
+      if a.x == b.x {
+        Stretch { is_upright: true, offset: a.x, low: min(a.y, b.y), high: max(a.y, b.y) }
+      } else {
+        Stretch { is_upright: false, offset: a.y, low: min(a.x, b.x), high: max(a.x, b.x) }
+      }
+    })
+    .filter(stretch => stretch.low < stretch.high)
+}
+
+// A band is 10 wide, so lines that were any closer would run into each other.
+const least_gap = 12
+
+fn Stretch.runs_along(self, other: Stretch) -> Bool {
+  @is_upright == other.is_upright
+    and (@offset - other.offset).abs() < least_gap
+    and max(@low, other.low) <= min(@high, other.high)
+}
+
+// The eye can only follow a route that never runs along another, or through a band's funnel.
+fn check_routes_apart(routes: [Drawn]) {
+  var earlier = List<Stretch>()
+  for route in routes {
+    own = stretches_of(route)
+    expect not own.any(stretch => earlier.any(other => stretch.runs_along(other)))
+    earlier += own
+  }
+
+  for route in routes.filter(each => not each.strokes_of(band_width).is_empty()) {
+    for strand in route.strokes_of(fiber_width) {
+      (left, right) = (min(strand.start.x, strand.end.x), max(strand.start.x, strand.end.x))
+      expect not earlier.any(stretch => stretch.is_upright and left <= stretch.offset <= right)
+    }
+  }
+}
+
 fn only<T: Copy>(items: [T]) -> T {
   expect items.size == 1
   items[0]
 }
 
-data Stroke { start: Point, end: Point, width: Text, color: Text }
+data Stroke { start: Point, end: Point, points: List<Point>, width: Text, color: Text }
 data Dot { center: Point, color: Text }
 data Words { text: Text, y: Int, style: Text, is_heading: Bool }
 
@@ -221,7 +267,10 @@ fn stroke_of(tag: html.Tag) -> Stroke? {
     Point { x: before, y: last }
   }
 
-  Stroke { start, end, width, color: color_name(try tag.get("stroke")) }
+  // These only make sense for a route, whose path has no H or V.
+  points =
+    List.filled_by(numbers.size / 2, at => Point { x: numbers[2 * at], y: numbers[2 * at + 1] })
+  Stroke { start, end, points, width, color: color_name(try tag.get("stroke")) }
 }
 
 const separators = ascii_set("MLHVQClmv ")
