@@ -62,8 +62,8 @@ fn Reader.add_enclosure(edit self, heading: Line) {
 fn Reader.add_cable(edit self, section: Section) {
   heading = section.heading
   (name, from, to) = match heading.words {
-    [_, named, "from", _, "to", ..] => (named, heading.words[3..4], heading.words[5..])
     [_, named, "from", _, _, "to", ..] => (named, heading.words[3..5], heading.words[6..])
+    [_, named, "from", _, "to", ..] => (named, heading.words[3..4], heading.words[5..])
     else => fail heading.mistake("expected: cable NAME from PLACE to PLACE")
   }
 

@@ -118,5 +118,7 @@ test "broken fibers" {
 test "an apartment is named as on its door" {
   cable = "cable c from incoming to apartment"
   expect mistake_in("{cable} {each("2.01", "3/4", "#7", "Süd")};tube red 1") == "no mistake"
+  expect mistake_in("cable c from apartment to to nowhere;tube red 1") == "no mistake"
+  expect mistake_in("{cable} to;tube red 1") == "no mistake"
   expect mistake_in("{cable} {each("1,2", "1\u{1b}")}").starts_with("1: an apartment's name can't")
 }
