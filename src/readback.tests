@@ -63,6 +63,25 @@ fn check_splices(building: Building, place: Str, shown: Reading) {
   }
 }
 
+// Splitters are on the left, and no cable would have fewer splices turn back on the other side.
+// Splices to a splitter's input or within one cable don't count.
+fn check_sides(building: Building, place: Str, shown: Reading) {
+  is_left = Map.of(shown.parts, part => (part.name, part.is_left))
+  for part in shown.parts {
+    if building.piece_of(part.name).is_splitter() {
+      expect part.is_left
+      continue
+    }
+
+    partners = part.rows
+      .filter_map(row => building.mate(place, row.fiber))
+      .filter(mate => not mate.ends_with(".in"))
+      .map(mate => building.piece_of(mate).name)
+      .filter(name => name != part.name)
+    expect 2 * partners.count(name => is_left[name] == part.is_left) <= partners.size
+  }
+}
+
 fn apartments_reached_by(building: Building, beams: [Beam]) -> Text {
   building.apartments().filter(name => beams.any(beam => beam.ends_in(name))).join(", ")
 }
@@ -174,6 +193,7 @@ fn check(building: Building) -> Text {
 
     check_marks(building, enclosure.name, shown)
     check_splices(building, enclosure.name, shown)
+    check_sides(building, enclosure.name, shown)
     check_labels(building, beams, enclosure.name, shown)
   }
 

@@ -16,7 +16,15 @@ pub data Row {
 }
 
 pub data Tube { tag: Text, color: Text, mouth: Point }
-pub data Part { name: Text, detail: Text, top: Int, tubes: List<Tube>, rows: List<Row> = [] }
+
+pub data Part {
+  name: Text,
+  detail: Text,
+  is_left: Bool,
+  top: Int,
+  tubes: List<Tube>,
+  rows: List<Row> = [],
+}
 
 // A route is the pairs of fibers that it joins, from the top down.
 pub data Reading { parts: List<Part> = [], routes: List<List<(Text, Text)>> = [] }
@@ -71,15 +79,22 @@ const band_width = "10"
 const tube_width = "16"
 
 fn read_part(group: Drawn) -> Part {
-  tubes = group.strokes_of(tube_width).map(stroke => Tube {
-    tag: only(group.words.filter(words => (words.y - stroke.end.y).abs() < 8)).text,
-    color: stroke.color,
-    mouth: stroke.end,
+  tubes = group.strokes_of(tube_width).map(stroke => {
+    tag = only(group.words.filter(words => (words.y - stroke.end.y).abs() < 8))
+    is_pale = ["orange", "white", "yellow", "rose", "aqua", "clear"].has(stroke.color)
+    expect tag.style == if is_pale { "bold ink" } else { "bold white" }
+    Tube { tag: tag.text, color: stroke.color, mouth: stroke.end }
   })
 
   heading = group.words.filter(words => words.is_heading)
   expect heading.size == 2
-  Part { name: heading[0].text, detail: heading[1].text, top: heading[0].y, tubes }
+  Part {
+    name: heading[0].text,
+    detail: heading[1].text,
+    is_left: heading[0].x < heading[1].x,
+    top: heading[0].y,
+    tubes,
+  }
 }
 
 fn Part.add_row(edit self, group: Drawn, fan: [Stroke]) {
@@ -90,6 +105,7 @@ fn Part.add_row(edit self, group: Drawn, fan: [Stroke]) {
   // A row's words are between its own line and the one above, so they can't be read as another's.
   above = @rows.last()?.tip.y else @top
   expect group.words.all(words => above < words.y < line.end.y)
+  check_words_fit(group.words, line)
   expect group.dots.all(dot => dot == Dot { center: line.end, color: "white" })
 
   tag = group.words[0].text
@@ -109,6 +125,14 @@ fn Part.add_row(edit self, group: Drawn, fan: [Stroke]) {
     is_crossed_out: not group.strokes_of(cross_width).is_empty(),
     tip: line.end,
   })
+}
+
+// The tag comes first along the line, and the label ends before the tray. A letter is 0.6 em wide.
+fn check_words_fit(words: [Words], line: Stroke) {
+  starts = words.map(each => (each.x - line.start.x).abs())
+  ends = List.filled_by(words.size, at => starts[at] + words[at].text.char_count() * 11 * 6 / 10)
+  expect starts[1..].all(start => start > ends[0])
+  expect ends.all(end => end < (line.end.x - line.start.x).abs())
 }
 
 // A fiber keeps its color across the tray, as far as the dot that marks its splice.
@@ -190,7 +214,7 @@ fn only<T: Copy>(items: [T]) -> T {
 
 data Stroke { start: Point, end: Point, points: List<Point>, width: Text, color: Text }
 data Dot { center: Point, color: Text }
-data Words { text: Text, y: Int, style: Text, is_heading: Bool }
+data Words { text: Text, x: Int, y: Int, style: Text, is_heading: Bool }
 
 // One of the picture's groups, without the groups inside it.
 data Drawn {
@@ -231,7 +255,13 @@ fn Drawn.add(edit self, tag: html.Tag) {
     @dots.push(Dot { center, color: color_name(tag.get("fill") else "") })
   } else if tag.name == "text" {
     is_heading = tag.get("font-size") == "13"
-    @words.push(Words { text: "", y: number_in(tag, "y"), style: style_of(tag), is_heading })
+    @words.push(Words {
+      text: "",
+      x: number_in(tag, "x"),
+      y: number_in(tag, "y"),
+      style: style_of(tag),
+      is_heading,
+    })
   } else if stroke_of(tag) is some(stroke) {
     if tag.get("stroke-dasharray") is none { @strokes.push(stroke) } else { @add_rings(stroke) }
   }
