@@ -56,4 +56,7 @@ expect [1, 2, 12, 13, 24].map(number => standard_coat(number).name())
 
 expect parse_color("Grey") == :slate and parse_color("mauve") is none
 
+expect ["gray", "purple", "pink", "turquoise"].filter_map(word => parse_color(word))
+  == [Color.slate, :violet, :rose, :aqua]
+
 test "a coat's name reads back" (coat: Coat) { expect parse_coat(coat.name()) == coat }

@@ -103,7 +103,8 @@ test "mistakes in enclosures" {
     ("enclosure other;splice a.1.1 to a.1.2", "10: a doesn't end in other"),
   ]
   for (lines, message) in cases { expect mistake_in("{box};{lines}") == message }
-  for ratio in ["8", "2:8", "1:1", "1:257"] {
+  expect mistake_in("{box};splitter T 1:{each(2, 256)}") == "no mistake"
+  for ratio in ["", "8", "2:8", "1:1", "1:257"] {
     expect mistake_in("{box};splitter T {ratio}").starts_with("9: expected: splitter NAME")
   }
 }

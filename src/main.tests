@@ -43,10 +43,21 @@ test "each exit code" with scenarios {
 test "saves a sheet for each enclosure" with scenarios {
   with_tool(() => {
     expect run_command("in --out new/sheets").exit_code == 0
-    for name in ["basement", "floor-1", "floor-2", "attic"] {
+    survey = Survey(listing.parse(sections.decode(example)))
+    for at, name in ["basement", "floor-1", "floor-2", "attic"] {
       expect read_file("new/sheets/{name}.svg") is some(saved)
         and saved.contains("<title>{name}</title>")
+        and saved == sheet.draw(survey, EnclosureId.at(survey.net.enclosures, at))
     }
+  })
+}
+
+test "replaces its own sheets, and leaves other files" with scenarios {
+  with_tool(() => {
+    for name in ["attic.svg", "gone.svg"] { write_file("out/{name}", "old") }
+    expect run_command("in -o out").exit_code == 0
+    expect read_file("out/attic.svg") is some(saved) and saved.starts_with("<svg")
+    expect read_file("out/gone.svg") == "old"
   })
 }
 

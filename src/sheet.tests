@@ -21,6 +21,21 @@ test "draws a run as one band, and each exception by itself" {
   expect picture.contains(">5 splices, 3 of them in 1 band<")
 }
 
+test "two splices are enough for a band" {
+  expect drawn(box_with("splice street.1.1-2 to a.1.1-2"))
+    .contains(">2 splices, 2 of them in 1 band<")
+  expect drawn(box_with("splice street.1.1-2 to a.1.2-1")).contains(">2 splices<")
+}
+
+test "the key has a solid dot for a splice, and a hollow one for a loose end" {
+  lines = drawn(network_of("enclosure x")).lines()
+  for (meaning, fill) in [("splice", svg.ink), ("loose end", svg.paper)] {
+    expect lines.find_where(line => line.contains(">{meaning}<")) is some(at)
+      and lines[at - 1].starts_with("<circle")
+      and lines[at - 1].contains("fill=\"{fill}\"")
+  }
+}
+
 test "a cable's heading follows the light, and not the way that it was listed" {
   riser = "enclosure attic; cable up from box to attic; tube red 1"
   expect drawn(box_with("splice up.1.1 to a.1.1; {riser}")).contains(">from attic<")

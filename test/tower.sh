@@ -26,3 +26,8 @@ awk 'BEGIN {
 test "$(tail -n 1 report)" = '4,608 of 4,608 apartments served'
 test "$(ls sheets | wc -l)" -eq 144
 grep -q '144-32<' sheets/floor-1.svg
+
+# The top floor's path goes down every riser, and the lowest sheet names every apartment.
+test "$(grep '^144-32 ' report | grep -o ' < riser-[0-9]*\.12\.12' | wc -l)" -eq 144
+named=$(grep -E '>[0-9]+-[0-9]+[,<]' sheets/floor-1.svg | grep -oE '[0-9]+-[0-9]+' | sort -u | wc -l)
+test "$named" -eq 4608
