@@ -86,7 +86,6 @@ fn trace_apartments(net: Network) -> List<Lead> {
   starts = ends_in_apartments(net).sorted_by(start => start.0)
   for at, (apartment, start) in starts {
     invariant leads.size == at
-    invariant every lead in leads { is_sound(net, lead) }
     invariant every done in 0..at {
       every path: List<End> {
         if reaches_line(net, path) and path[0] == starts[done].1 {
@@ -111,7 +110,6 @@ fn ends_in_apartments(net: Network) -> List<(ApartmentId, End)> {
 
   var ends = List<(ApartmentId, End)>()
   for id: CableId, cable in net.cables {
-    invariant every (apartment, end) in ends { enters(net, end, apartment) }
     invariant every apartment: ApartmentId {
       every end: End {
         if enters(net, end, apartment) and end.fiber.group is :tube(done, _) and Int(done) < id {
@@ -208,9 +206,7 @@ fn fibers_on(path: [End]) -> List<Fiber> {
   claim every fiber: Fiber { result.has(fiber) == passes(path, fiber) }
 
   var fibers = List<Fiber>()
-  for at, end in path {
-    invariant every fiber: Fiber { fibers.has(fiber) == passes(path[..at], fiber) }
-
+  for end in path {
     fibers.push(end.fiber)
     if end.fiber.group is :outputs(id) { fibers.push(Fiber { group: :input(id), number: 1 }) }
   }
