@@ -16,12 +16,14 @@
 4. A band contains only consecutive fibers joined in matching order.
 5. Every splice is drawn once, between the two fibers that it joins, and no other is drawn.
 6. Fibers keep their numbered order within a tube.
+7. Each fiber and tube is shown in its own color, and with that color's name.
 
 ## Other rules
 - The first mistake that's found in a listing is reported with its line, and nothing is saved. An
   apartment that isn't served isn't a mistake, so the exit code is still 0.
 - The output folder is made if it's missing. Each sheet replaces the file of its name, unless that's
-  the listing. Other files stay, even the sheet of an enclosure that's no longer listed.
+  the listing, whether it was named or given by `< file`. Other files stay, even the sheet of an
+  enclosure that's no longer listed.
 - Names match whatever their case. An apartment's is any printable word without a comma. Others have
   letters, digits, - and _, and can't be `apartment`, `incoming`, `nowhere` or `to`.
 - An apartment that's named spare, unused, dark or broken is labeled as in "apartment spare", so that
@@ -33,6 +35,8 @@
 - There may be several incoming cables, and several cables to one apartment. An apartment is served
   if any of its fibers is. Apartments are listed in the order that cables first name them.
 - The path that's printed is an apartment's first that reaches the line, or else its longest.
+- "dark, to" and "broken, to" name the apartments that light from that fiber would reach. So a fiber
+  on the line's side of a break is "unused".
 - Splitters are on the left. So are cables that bring light in, and the others are on the right,
   except that a cable changes sides if most of its splices would turn back.
 - A band has at least two splices, and stays within one tube, or one splitter's outputs, at each end.

@@ -61,23 +61,46 @@ The colors are blue, orange, green, brown, slate (gray, grey), white, red, black
 
 ## What's proved
 
-These hold for every network, in any run that doesn't stop with a panic.
+These hold for every network, in any run that doesn't stop with a panic. The proofs start from the
+network as it was read, and stop before anything is drawn or printed.
 
 - No fiber end is spliced twice, and two free ends in one enclosure can always be joined.
-- An apartment counts as served only if an unbroken path joins it to the incoming line, and a fiber
-  counts as serving it only if it's on such a path. When a fiber's trace stops short, no other path
-  from that fiber reaches the line.
-- A fiber that counts as a spare isn't broken, and has no splice at either end.
-- A band holds only consecutive fibers joined in matching order, and folding the splices that were
-  found neither loses nor adds one.
-- The rows of a tube are laid out in numbered order, from the top down.
+- An apartment counts as served if, and only if, an unbroken path joins one of its fibers to the
+  incoming line.
+- A fiber counts as serving all the apartments whose unbroken paths it's on, and no others. So one
+  that's in use never counts as spare, unused, dark or broken.
+- A fiber that counts as a spare isn't broken, and has no splice at either end. Any such fiber that
+  serves nobody counts as a spare, except perhaps a splitter's input.
+- Among fibers that serve nobody, just those listed as broken count as broken.
+- Of the traces that the report chooses from, it takes the first that reaches the line, or else a
+  longest. That it's given the apartment's own traces, in order, is only tested.
+- An enclosure's bands and single splices hold each splice of its cables and splitters once, and no
+  other. Which cables and splitters it has comes from reading the listing, which is only tested.
+- A band holds only consecutive fibers joined in matching order, and ends only where the next splice
+  that was found doesn't follow on. That this makes it as long as it can be is only tested.
+- When a tube is laid out, each of its fibers gets one row, in numbered order from the top down, with
+  that fiber's own use and splice.
 
 ## What's only tested
 
-- That the SVG and the printed lines show those results, that every apartment with a path is shown as
-  served and named on each fiber of it, and that every splice is found and drawn once, in the longest
-  band that it can be in. A test follows the lines in generated sheets, and compares them with a
-  separate model.
-- That routes meet only by crossing at right angles, on generated tangles.
-- Reading the listing, choosing sides, telling dark fibers from unused ones, and saving the files.
-  A script draws a tower of 4,608 apartments, which takes about a second.
+One test reads each sheet back by following its lines, and compares the sheets and the report with a
+separate model. Its generated buildings have up to four enclosures, several feeds and drops, and
+tubes of up to 26 fibers, in standard colors or their own. It covers:
+
+- That every fiber and tube is drawn, in its own color and with that color's name, and with the right
+  rings, loose ends and break marks.
+- The words and style of each label and the words of each heading. That includes telling dark fibers
+  from unused ones, who is named after "dark, to" and "broken, to", and naming nobody twice.
+- That every splice is drawn once, between its two fibers, in the longest band that it can be in.
+- That routes never run along each other, that cables don't overlap, and that no cable has most of
+  its splices turning back.
+- Each printed path, and the reason where one stops.
+
+Examples cover reading the listing and its mistakes, putting cables that bring light in on the left,
+and saving the files, but never over the listing. A script draws a tower of 4,608 apartments, which
+takes about a second. No test renders a sheet, so the widths of words assume a monospaced font.
+
+## What's checked as it runs
+
+That a splice's two ends are in one place, that a fiber is followed from a place where its cable
+ends, and that each lookup finds something. A failure would be a bug, and stops with a panic.
