@@ -94,14 +94,38 @@ fn fold(splices: [Splice]) -> List<Band> {
     invariant bands.flat_map(band => band.splices) == splices[..at]
     invariant are_all_apart(bands)
 
+    spec before = bands
     if edit bands.last() is some(band) and band.is_continued_by(splice) {
       band.splices.push(splice)
     } else {
       bands.push(Band { splices: [splice] })
     }
+
+    // Without this step, the proof takes a long search.
+    proof only_the_end_grows(before, bands, splice)
   }
 
   bands
+}
+
+proof fn only_the_end_grows(before: [Band], after: [Band], splice: Splice) {
+  spec last = after.size - 1
+
+  require after.size > 0 and before.size >= last and after[..last] == before[..last]
+  require if before.size == last {
+    after[last].splices == [splice]
+  } else {
+    before.size == after.size and after[last].splices == before[last].splices + [splice]
+  }
+
+  claim after.flat_map(band => band.splices) == before.flat_map(band => band.splices) + [splice]
+
+  prove after == after[..last] + [after[last]]
+  flat_map_join(after[..last], [after[last]], band => band.splices)
+  if before.size > last {
+    prove before == before[..last] + [before[last]]
+    flat_map_join(before[..last], [before[last]], band => band.splices)
+  }
 }
 
 fn Band.is_continued_by(self, splice: Splice) -> Bool {
