@@ -91,6 +91,7 @@ fn fold(splices: [Splice]) -> List<Band> {
 
   var bands = List<Band>()
   for at, splice in splices {
+    // The bands so far hold the splices so far.
     invariant bands.flat_map(band => band.splices) == splices[..at]
     invariant are_all_apart(bands)
 
@@ -120,7 +121,6 @@ proof fn only_the_end_grows(before: [Band], after: [Band], splice: Splice) {
 
   claim after.flat_map(band => band.splices) == before.flat_map(band => band.splices) + [splice]
 
-  prove after == after[..last] + [after[last]]
   flat_map_join(after[..last], [after[last]], band => band.splices)
   if before.size > last {
     prove before == before[..last] + [before[last]]
