@@ -96,3 +96,14 @@ test "a damaged listing is drawn or refused, and never panics" (position: u16, n
     expect sheet.draw(survey, id).ends_with("</svg>\n")
   }
 }
+
+test "a line that ends in a lone CR doesn't swallow the next" with scenarios {
+  with_tool(() => {
+    drop = "cable drop from incoming to apartment 1\ntube blue 1 # since 2019\rbroken blue.1\n"
+    expect run_command("- -o out", input: drop).stdout
+      == "1  NOT SERVED  drop.blue.1, which is broken\n0 of 1 apartment served\n"
+
+    write_file("mac", example.replace("\n", "\r"))
+    expect run_command("mac -o out") == run_command("in -o out")
+  })
+}
