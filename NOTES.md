@@ -21,6 +21,7 @@
 ## Other rules
 - The first mistake that's found in a listing is reported with its line, and nothing is saved. An
   apartment that isn't served isn't a mistake, so the exit code is still 0.
+- A line ends at LF, CR LF, a lone CR or any other of Unicode's line breaks.
 - The output folder is made if it's missing. Each sheet replaces the file of its name, unless that's
   the listing, whether it was named or given by `< file`. Other files stay, even the sheet of an
   enclosure that's no longer listed.

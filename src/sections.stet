@@ -11,15 +11,22 @@ pub fn Line.mistake(self, message: Str) -> Mistake { Mistake { line_number: @num
 
 pub fn decode(source: [u8]) -> Str {
   source.utf8() else {
-    at = source.split('\n').list().find_where(line => line.utf8() is none)
-      else panic("a newline is never part of a longer character")
-    fail Mistake { line_number: at + 1, message: "this isn't UTF-8 text" }
+    at = source.find_invalid_utf8() else panic("what isn't UTF-8 has an invalid byte")
+    line_number = lines_of(source[..at].utf8_lossy()).size
+    fail Mistake { line_number, message: "this isn't UTF-8 text" }
   }
 }
 
+fn lines_of(text: Str) -> List<Text> {
+  unicode.split_where(text.replace("\r\n", "\n"), is_line_break).map(line => "{line}")
+}
+
+// If one of these were taken for a space, it would hide the next line in a comment or a location.
+fn is_line_break(c: Char) -> Bool { c is '\n'..='\r' | '\u{85}' | '\u{2028}' | '\u{2029}' }
+
 pub fn split(text: Str) -> List<Section> {
   var sections = List<Section>()
-  for at, source in text.trim_prefix("\u{feff}").lines() {
+  for at, source in lines_of(text.trim_prefix("\u{feff}")) {
     line = Line { number: at + 1, words: words_before_comment(source) }
     keyword = line.words.first() else continue
     if Kind.from_name(keyword) is some(kind) {
