@@ -48,3 +48,24 @@ test "an apartment's name can't be taken for a marking" {
     drawn(box_with("splice street.1.1 to c.1.1; cable c from box to apartment {name}; tube red 1"))
   expect picture.count(">apartment {name}<") == 2
 }
+
+test "a cable that brings light in says so, though no apartment is connected yet" {
+  picture = drawn(box_with("""
+    splice up.1.1 to S.in
+    cable up from box to attic; tube red 1
+    cable roof from incoming to attic; tube red 1
+    enclosure attic; splice roof.1.1 to up.1.1
+    """))
+  expect picture.contains(">from attic<")
+}
+
+test "a dark fiber doesn't turn round a cable that takes light away" {
+  riser = "enclosure attic; cable up from box to attic; tube red 4"
+  expect drawn(box_with("splice street.1.1-3 to up.1.1-3; splice up.1.4 to a.1.1; {riser}"))
+    .contains(">to attic<")
+}
+
+test "light never comes from an apartment" {
+  expect drawn(box_with("splice street.1.1 to a.1.1; splice a.1.2 to b.1.2"))
+    .contains(">to apartment A<")
+}
