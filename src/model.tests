@@ -148,6 +148,19 @@ fn Building.shine_on(self, take so_far: List<Exit>) -> List<List<Exit>> {
     .flat_map(exit => @shine_on(so_far + [exit]))
 }
 
+// Everywhere that the incoming line's light comes out, whether or not an apartment lies beyond.
+pub fn Building.lit_exits(self) -> Set<Exit> {
+  var lit = Set<Exit>()
+  var waiting = @fibers_in("incoming").flat_map(fiber => @shine_into(fiber, "incoming"))
+  while waiting.pop() is some(exit) {
+    if lit.add(exit) and @mate(exit.place, exit.fiber) is some(mate) {
+      waiting += @shine_into(mate, exit.place)
+    }
+  }
+
+  lit
+}
+
 pub fn Building.shine_into(self, fiber: Str, place: Str) -> List<Exit> {
   piece = @piece_of(fiber)
   if @broken.has(fiber) { return [] }

@@ -79,6 +79,9 @@ fn check_sides(building: Building, place: Str, shown: Reading) {
       .map(mate => building.piece_of(mate).name)
       .filter(name => name != part.name)
     expect 2 * partners.count(name => is_left[name] == part.is_left) <= partners.size
+
+    // A cable with nothing to move it is on the left if, and only if, it brings light in.
+    if partners.is_empty() { expect part.is_left == part.detail.starts_with("from ") }
   }
 }
 
@@ -121,8 +124,13 @@ fn expected_detail(building: Building, beams: [Beam], place: Str, part: Part) ->
   if piece.is_splitter() { return "splitter 1:{piece.outputs}" }
 
   far = piece.far_end(place)
+  lit = building.lit_exits()
+  coming = piece.fibers().count(fiber => lit.has(Exit { fiber, place }))
+  going = piece.fibers().count(fiber => lit.has(Exit { fiber, place: far }))
+  is_traced = piece.fibers().any(fiber => beams.any(beam => beam.exits.has(Exit { fiber, place })))
   brings_light = far == "incoming"
-    or piece.fibers().any(fiber => beams.any(beam => beam.exits.has(Exit { fiber, place })))
+    or coming > going
+    or (coming == going and is_traced and not far.starts_with("apartment "))
   is_cut_off = far.strip_prefix("apartment ") is some(name)
     and not beams.any(beam => beam.is_lit and beam.ends_in(name))
   direction = if brings_light { "from" } else { "to" }

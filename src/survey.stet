@@ -4,7 +4,7 @@ import ./leads {
   is_index_by_fiber, is_sound, joins_to_line, passes, trace_apartments,
 }
 import ./network { ApartmentId, CableId, End, Fiber, Network, Place }
-import ./tracing { Trace }
+import ./tracing { Trace, is_lit }
 
 pub type Use =
   | serves(List<ApartmentId>)
@@ -46,8 +46,21 @@ pub fn Survey.traces(self, apartment: ApartmentId) -> List<Trace> {
 
 // Whether an apartment's light comes to this place by the cable, or would if the path were whole.
 pub fn Survey.brings_light(self, cable: CableId, place: Place) -> Bool {
+  // Where a cable's light all goes one way, no dark fiber can make it read the other way.
+  spec far = @net.cables[cable].far_end(place)
+  claim if gives_light(@net, cable, place) and not gives_light(@net, cable, far) { result }
+  claim if gives_light(@net, cable, far) and not gives_light(@net, cable, place) {
+    result == (far == :incoming)
+  }
+
+  claim if far is :apartment(_) { not result }
+
   @net.cables[cable].far_end(place) == :incoming
     or @net.fibers(:cable(cable)).any(fiber => @outlets.has(End { fiber, place }))
+}
+
+spec fn gives_light(net: Network, cable: CableId, place: Place) -> Bool {
+  any fiber: Fiber { net.is_in_cable(fiber, cable) and is_lit(net, End { fiber, place }) }
 }
 
 pub fn Survey.is_served(self, apartment: ApartmentId) -> Bool {

@@ -38,6 +38,11 @@ pub spec fn reaches_line(net: Network, path: [End]) -> Bool {
     and every at in 1..path.size { feeds(net, path[at], path[at - 1]) }
 }
 
+// Whether light from the incoming line comes out at this end.
+pub spec fn is_lit(net: Network, end: End) -> Bool {
+  any path: List<End> { reaches_line(net, path) and path[0] == end }
+}
+
 type Step = fed_by(End) | stop(Stop)
 
 fn step_back(net: Network, end: End) -> Step {
