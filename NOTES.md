@@ -38,7 +38,11 @@
 - The path that's printed is an apartment's first that reaches the line, or else its longest.
 - "dark, to" and "broken, to" name the apartments that light from that fiber would reach. So a fiber
   on the line's side of a break is "unused".
+- A cable is headed "from" where it brings light in, and otherwise "to". It brings light in if it comes
+  from the incoming line, or if more of its fibers carry light in than out. In a tie, as in a dark
+  cable, it does if an apartment's trace leads back along it, unless its far end is in an apartment.
 - Splitters are on the left. So are cables that bring light in, and the others are on the right,
-  except that a cable changes sides if most of its splices would turn back.
+  except that a cable changes sides if most of its splices would turn back. Splices to a splitter's
+  input, or within one cable, don't count toward that.
 - A band has at least two splices, and stays within one tube, or one splitter's outputs, at each end.
   The numbers at its ends may differ, as in 5-8 to 1-4.

@@ -13,11 +13,13 @@ pub fn Side.opposite(self) -> Side {
 // its own side than across the page. Each move leaves fewer that turn back, so this ends.
 pub fn choose(survey: Survey, enclosure: EnclosureId, bands: [Band]) -> Map<Part, Side> {
   parts = survey.net.enclosures[enclosure].parts
-  partners = partners_by_part(bands)
+
+  // Cables with few splices move first, since they're the least likely to dislodge others.
+  partners = partners_by_part(bands).entry_list().sorted_by(entry => entry.value.size)
   var sides = Map.of(parts, part => (part, natural_side(survey, :enclosure(enclosure), part)))
   loop {
     var has_moved = false
-    for part, others in partners {
+    for MapEntry { key: part, value: others } in partners {
       turning_back = others.count(other => sides[other] == sides[part])
       if part is :cable(_) and turning_back > others.size - turning_back {
         sides[part] = sides[part].opposite()

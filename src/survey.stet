@@ -44,7 +44,8 @@ pub fn Survey.traces(self, apartment: ApartmentId) -> List<Trace> {
   @leads_of[apartment].map(at => @leads[at].trace)
 }
 
-// Whether an apartment's light comes to this place by the cable, or would if the path were whole.
+// Whether more of the cable's fibers bring light to this place than take it away. If that's a tie,
+// as in a dark cable, it's whether an apartment's light would come by it if the path were whole.
 pub fn Survey.brings_light(self, cable: CableId, place: Place) -> Bool {
   // Where a cable's light all goes one way, no dark fiber can make it read the other way.
   spec far = @net.cables[cable].far_end(place)
@@ -55,12 +56,24 @@ pub fn Survey.brings_light(self, cable: CableId, place: Place) -> Bool {
 
   claim if far is :apartment(_) { not result }
 
-  @net.cables[cable].far_end(place) == :incoming
-    or @net.fibers(:cable(cable)).any(fiber => @outlets.has(End { fiber, place }))
+  there = @net.cables[cable].far_end(place)
+  if there == :incoming { return true }
+  (coming, going) = (count_lit(@net, cable, place), count_lit(@net, cable, there))
+  if coming != going { return coming > going }
+  there is not :apartment(_)
+    and @net.fibers(:cable(cable)).any(fiber => @outlets.has(End { fiber, place }))
+}
+
+fn count_lit(net: Network, cable: CableId, place: Place) -> Size {
+  claim (result > 0) == gives_light(net, cable, place)
+
+  net.fibers(:cable(cable)).count(fiber => tracing.has_light(net, End { fiber, place }))
 }
 
 spec fn gives_light(net: Network, cable: CableId, place: Place) -> Bool {
-  any fiber: Fiber { net.is_in_cable(fiber, cable) and is_lit(net, End { fiber, place }) }
+  any fiber: Fiber {
+    net.is_in_cable(fiber, cable) and is_lit(net, End { fiber, place })
+  }
 }
 
 pub fn Survey.is_served(self, apartment: ApartmentId) -> Bool {

@@ -106,6 +106,12 @@ pub fn trace_back(net: Network, start: End) -> Trace {
   }
 }
 
+pub fn has_light(net: Network, end: End) -> Bool {
+  claim result == is_lit(net, end)
+
+  trace_back(net, end).stop == :incoming
+}
+
 spec fn is_fed_only_from(net: Network, end: End, ends: [End]) -> Bool {
   not is_whole_between(net, end.fiber, :incoming, end.place) and every source: End {
     if feeds(net, source, end) { ends.has(source) }
