@@ -69,3 +69,13 @@ test "light never comes from an apartment" {
   expect drawn(box_with("splice street.1.1 to a.1.1; splice a.1.2 to b.1.2"))
     .contains(">to apartment A<")
 }
+
+// Without the left-to-right mark, a viewer draws the 2 next to the 1, as apartment 12.
+test "a name that ends in a Hebrew letter doesn't run into the next" {
+  picture = drawn(box_with("""
+    splice street.1.1 to S.in; splice S.1 to c.1.1; splice S.2 to d.1.1
+    cable c from box to apartment 1\u{5d0}; tube red 1
+    cable d from box to apartment 2; tube red 1
+    """))
+  expect picture.contains(">1\u{5d0}\u{200e}, 2<")
+}
