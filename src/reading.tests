@@ -1,6 +1,7 @@
 // Reads a finished sheet as a person would, by following its lines. This knows nothing of the
 // network, so a fiber's name comes from its cable's heading, its tube's tag and its own.
 import html
+import unicode
 
 pub data Point { y: Int, x: Int }
 
@@ -33,7 +34,8 @@ pub fn Reading.rows(self) -> List<Row> { @parts.flat_map(part => part.rows) }
 
 pub fn Reading.new(picture: Str) -> Reading {
   var reading = Reading {}, fan = List<Stroke>()
-  groups = groups_in(picture)
+  check_reading_order(picture)
+  groups = groups_in(picture.replace("{left_to_right_mark}", ""))
   for group in groups {
     match group.class {
       "fiber" => reading.parts[reading.parts.size - 1].add_row(group, fan)
@@ -49,6 +51,27 @@ pub fn Reading.new(picture: Str) -> Reading {
   check_spacing(reading.parts, page_size(picture))
   check_routes_apart(groups.filter(group => group.class == "route"))
   reading
+}
+
+const left_to_right_mark: Char = '\u{200e}'
+
+// By Unicode's bidirectional algorithm, Hebrew or Arabic takes the numbers and punctuation after it
+// into its own direction, up to the next left-to-right letter or mark. If that went past a comma or
+// a middle dot, it would shuffle the items on either side.
+pub fn check_reading_order(picture: Str) {
+  for token in html.tokens(picture) {
+    :text(words) = token else continue
+    var is_reversed = false
+    for c in words.chars {
+      if unicode.script(c) is :hebrew | :arabic {
+        is_reversed = true
+      } else if unicode.is_letter(c) or c == left_to_right_mark {
+        is_reversed = false
+      }
+
+      expect not (is_reversed and c is ',' | '·')
+    }
+  }
 }
 
 fn page_size(picture: Str) -> Point {

@@ -1,5 +1,6 @@
 import ./helpers { box_with, first_enclosure, network_of }
 import ./network { Network }
+import ./reading
 
 fn drawn(net: Network) -> Text { draw(Survey(net), first_enclosure(net)) }
 
@@ -78,4 +79,9 @@ test "a name that ends in a Hebrew letter doesn't run into the next" {
     cable d from box to apartment 2; tube red 1
     """))
   expect picture.contains(">1\u{5d0}\u{200e}, 2<")
+}
+
+test "a building's name doesn't run into an enclosure's location" {
+  name = each("\u{5d0}", "Block \u{628}", "\u{5d0} 4")
+  reading.check_reading_order(drawn(network_of("building {name}; enclosure x 2nd floor")))
 }
