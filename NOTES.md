@@ -29,6 +29,8 @@
   letters, digits, - and _, and can't be `apartment`, `incoming`, `nowhere` or `to`.
 - An apartment that's named spare, unused, dark or broken is labeled as in "apartment spare", so that
   its name can't be taken for a marking.
+- A label lists apartments from left to right, even if their names are Hebrew or Arabic. For that, a
+  name that isn't ASCII is followed by an invisible left-to-right mark.
 - A splitter's name only has to be unique in its enclosure. It has at most 256 outputs, the most
   that passive optical networks use, so that a slip of the finger can't exhaust the memory.
 - A cable's two ends are in different places. One that passes through an enclosure is listed as two.

@@ -68,7 +68,16 @@ const color_names: List<Text> = color_code[..12] + ["clear"]
 
 // The long ones make labels wrap. The last three have Hebrew or Arabic letters or digits.
 const doors: List<Text> = [
-  "1A", "1B", "2.01", "3/4", "Garden-flat-North", "Caretaker's-lodge", "Süd", "5\u{5d0}", "\u{628}6", "\u{667}",
+  "1A",
+  "1B",
+  "2.01",
+  "3/4",
+  "Garden-flat-North",
+  "Caretaker's-lodge",
+  "Süd",
+  "5\u{5d0}",
+  "\u{628}6",
+  "\u{667}",
 ]
 
 pub fn generated(seed: u64) -> Building {

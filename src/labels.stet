@@ -9,6 +9,10 @@ const max_label_columns = 32.0
 
 pub data Heading { name: Text, detail: Text }
 
+pub fn subtitle(building: Str, location: Str) -> Text {
+  [building, location].filter(words => not words.is_empty()).map(kept_apart).join(" · ")
+}
+
 pub fn heading(survey: Survey, place: Place, part: Part) -> Heading {
   net = survey.net
   match part {
@@ -24,7 +28,7 @@ fn destination(survey: Survey, cable: CableId, place: Place) -> Text {
   far = survey.net.cables[cable].far_end(place)
   direction = if survey.brings_light(cable, place) { "from" } else { "to" }
   warning = if far is :apartment(id) and not survey.is_served(id) { ", NOT SERVED" } else { "" }
-  "{direction} {place_name(survey.net, far)}{warning}"
+  "{direction} {kept_apart(place_name(survey.net, far))}{warning}"
 }
 
 pub fn fiber_tag(net: Network, fiber: Fiber) -> Text {
@@ -50,7 +54,13 @@ pub fn use_lines(net: Network, use: Use) -> List<Text> {
 }
 
 fn names(net: Network, apartments: [ApartmentId]) -> Text {
-  apartments.map(id => unmistakable(net.apartments[id].name)).join(", ")
+  apartments.map(id => kept_apart(unmistakable(net.apartments[id].name))).join(", ")
+}
+
+// A viewer would draw what follows Hebrew or Arabic from the right too, and so shuffle it into the
+// name. An invisible left-to-right mark stops that.
+fn kept_apart(name: Str) -> Text {
+  if name.is_ascii() { name } else { "{name}\u{200e}" }
 }
 
 const marking_words: List<Text> = ["broken", "dark", "spare", "unused"]

@@ -2,6 +2,7 @@
 import markup
 import ./bands { Band }
 import ./columns { Column }
+import ./labels
 import ./layout
 import ./network { EnclosureId }
 import ./routing
@@ -21,7 +22,7 @@ pub fn draw(survey: Survey, id: EnclosureId) -> Text {
   page = layout.arrange(survey, id, folded)
   ports = page.ports()
   routed = routing.route(folded, ports)
-  subtitle = [net.building, enclosure.location].filter(words => not words.is_empty()).join(" · ")
+  subtitle = labels.subtitle(net.building, enclosure.location)
 
   left = Column(net, :left, page.left, top)
   var right = Column(net, :right, page.right, top)
