@@ -85,3 +85,13 @@ test "a building's name doesn't run into an enclosure's location" {
   name = each("\u{5d0}", "Block \u{628}", "\u{5d0} 4")
   reading.check_reading_order(drawn(network_of("building {name}; enclosure x 2nd floor")))
 }
+
+test "a label that wraps doesn't leave an apartment's name to be taken for a marking" {
+  picture = drawn(box_with("""
+    splice street.1.1 to S.in; splice S.1 to c.1.1; splice S.2 to d.1.1
+    cable c from box to apartment Garden-flat-North; tube red 1
+    cable d from box to apartment spare; tube red 1
+    """))
+  is_marked_spare = picture.lines().any(line => line.contains("bold") and line.contains(">spare<"))
+  expect not is_marked_spare
+}
