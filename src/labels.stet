@@ -54,7 +54,7 @@ pub fn use_lines(net: Network, use: Use) -> List<Text> {
 }
 
 fn names(net: Network, apartments: [ApartmentId]) -> Text {
-  apartments.map(id => kept_apart(unmistakable(net.apartments[id].name))).join(", ")
+  apartments.map(id => unmistakable(net.apartments[id].name)).join(", ")
 }
 
 // A viewer would draw what follows Hebrew or Arabic from the right too, and so shuffle it into the
@@ -65,7 +65,9 @@ fn kept_apart(name: Str) -> Text {
 
 const marking_words: List<Text> = ["broken", "dark", "spare", "unused"]
 
-// The fiber to an apartment that's named Spare mustn't read as one that's free to take.
+// The fiber to an apartment that's named Spare mustn't read as one that's free to take. The
+// no-break space keeps the two words on one line.
 fn unmistakable(name: Str) -> Text {
-  if marking_words.has(unicode.name_key(name)) { "apartment {name}" } else { name }
+  prefix = if marking_words.has(unicode.name_key(name)) { "apartment\u{a0}" } else { "" }
+  "{prefix}{kept_apart(name)}"
 }

@@ -47,7 +47,7 @@ test "an apartment's name can't be taken for a marking" {
   name = each("spare", "Spare", "unused", "dark", "broken")
   picture =
     drawn(box_with("splice street.1.1 to c.1.1; cable c from box to apartment {name}; tube red 1"))
-  expect picture.count(">apartment {name}<") == 2
+  expect picture.count(">apartment\u{a0}{name}<") == 2
 }
 
 test "a cable that brings light in says so, though no apartment is connected yet" {
