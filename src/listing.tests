@@ -123,3 +123,7 @@ test "an apartment is named as on its door" {
   expect mistake_in("{cable} to;tube red 1") == "no mistake"
   expect mistake_in("{cable} {each("1,2", "1\u{1b}")}").starts_with("1: an apartment's name can't")
 }
+
+test "a name may be a Hindi or a Thai word" {
+  expect mistake_in("enclosure {each("मंज़िल-1", "ชั้น1")}") == "no mistake"
+}
