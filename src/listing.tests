@@ -127,3 +127,18 @@ test "an apartment is named as on its door" {
 test "a name may be a Hindi or a Thai word" {
   expect mistake_in("enclosure {each("मंज़िल-1", "ชั้น1")}") == "no mistake"
 }
+
+// Unicode's own list of what a name can go on with. These blocks run from Devanagari to Lao.
+test "a name can have whatever South and Southeast Asian words are spelled with" {
+  ranges = unicode.property_ranges("XID_Continue") else panic("that's a property")
+  for code in 0x900..0xf00 {
+    c = Char.of(u32(code)) else panic("these are characters")
+    is_spelling = ranges.chunks(2).any(range => range[0] <= code <= range[1])
+    expect (mistake_in("enclosure a{c}") == "no mistake") == is_spelling
+  }
+}
+
+test "a name can't hide an invisible mark" {
+  expect mistake_in("enclosure a{each("\u{fe0f}", "\u{34f}", "\u{200b}")}")
+    .contains("can't be a name")
+}
