@@ -26,7 +26,8 @@
   the listing, whether it was named or given by `< file`. Other files stay, even the sheet of an
   enclosure that's no longer listed.
 - Names match whatever their case. An apartment's is any printable word without a comma. Others have
-  letters, digits, - and _, and can't be `apartment`, `incoming`, `nowhere` or `to`.
+  letters with their accents and vowel signs, digits, - and _, and can't be `apartment`, `incoming`,
+  `nowhere` or `to`.
 - An apartment that's named spare, unused, dark or broken is labeled as in "apartment spare", so that
   its name can't be taken for a marking.
 - A label lists apartments from left to right, even if their names are Hebrew or Arabic. For that, a

@@ -242,10 +242,15 @@ fn checked_key(line: Line, name: Str) -> Text {
   }
 
   for c in unicode.nfc(name).chars {
-    if not (unicode.is_letter(c) or unicode.is_digit(c) or c is '-' | '_') {
+    if not (unicode.is_letter(c) or is_visible_mark(c) or unicode.is_digit(c) or c is '-' | '_') {
       fail line.mistake("{name} can't be a name: use letters, digits, - and _")
     }
   }
 
   key
+}
+
+// Such as an accent, or a vowel sign in Hindi or Thai.
+fn is_visible_mark(c: Char) -> Bool {
+  unicode.category(c) is :nonspacing_mark | :spacing_mark and not unicode.is_default_ignorable(c)
 }
