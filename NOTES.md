@@ -6,6 +6,15 @@
 - **May a splitter's outputs be part of a band?** Here they may, since they're numbered fibers too.
 - **Is a fiber a spare if it's spliced, but leads to no apartment?** Here it isn't. A spare has no
   splice at either end, so it can be taken without cutting anything. The others are "unused".
+- **Should a fiber on the line's side of a break name the apartment that's waiting for it?** Here it's
+  "unused", which the key explains as "leads to no apartment", so someone might take it before the
+  break is mended. It could read "cut off from 2C" instead.
+- **Is a splitter's loose input a spare if its outputs are spliced?** Here it is, unless light from it
+  would reach an apartment. It could be "unused" instead.
+- **Should the sheet of an enclosure that's no longer listed be removed?** Here it stays, and may go on
+  showing apartments as served. Removing it would risk a file that the program didn't make.
+- **Are Weiß and Weiss one apartment?** Here they are, since both are WEISS in capitals. So if they're
+  two, the report lists one, as served if either is. A second spelling could be refused instead.
 
 ## Rules that must always hold
 1. No fiber end is spliced twice.
@@ -39,8 +48,7 @@
 - There may be several incoming cables, and several cables to one apartment. An apartment is served
   if any of its fibers is. Apartments are listed in the order that cables first name them.
 - The path that's printed is an apartment's first that reaches the line, or else its longest.
-- "dark, to" and "broken, to" name the apartments that light from that fiber would reach. So a fiber
-  on the line's side of a break is "unused".
+- "dark, to" and "broken, to" name the apartments that light from that fiber would reach.
 - A cable is headed "from" where it brings light in, and otherwise "to". It brings light in if it comes
   from the incoming line, or if more of its fibers carry light in than out. In a tie, as in a dark
   cable, it does if an apartment's trace leads back along it, unless its far end is in an apartment.

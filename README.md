@@ -72,6 +72,9 @@ network as it was read, and stop before anything is drawn or printed.
 - A fiber that counts as a spare isn't broken, and has no splice at either end. Any such fiber that
   serves nobody counts as a spare, except perhaps a splitter's input.
 - Among fibers that serve nobody, just those listed as broken count as broken.
+- If a cable between two enclosures has light going just one way, it counts as bringing light to the
+  enclosure where that comes out, and not to the other. No cable counts as bringing light from an
+  apartment. The direction of a dark cable, or one that's lit both ways, is only tested.
 - Of the traces that the report chooses from, it takes the first that reaches the line, or else a
   longest. That it's given the apartment's own traces, in order, is only tested.
 - An enclosure's bands and single splices hold each splice of its cables and splitters once, and no
@@ -93,12 +96,14 @@ tubes of up to 26 fibers, in standard colors or their own. It covers:
   from unused ones, who is named after "dark, to" and "broken, to", and naming nobody twice.
 - That every splice is drawn once, between its two fibers, in the longest band that it can be in.
 - That routes never run along each other, that cables don't overlap, and that no cable has most of
-  its splices turning back.
+  its splices turning back, leaving aside those to a splitter's input or to itself.
+- That a Hebrew or Arabic name on a sheet is kept apart from the words after it.
 - Each printed path, and the reason where one stops.
 
 Examples cover reading the listing and its mistakes, putting cables that bring light in on the left,
 and saving the files, but never over the listing. A script draws a tower of 4,608 apartments, which
 takes about a second. No test renders a sheet, so the widths of words assume a monospaced font.
+The printed report has no direction marks, so a terminal may reorder a path with Hebrew or Arabic names.
 
 ## What's checked as it runs
 
