@@ -124,6 +124,8 @@ proof fn only_the_end_grows(before: [Band], after: [Band], splice: Splice) {
   flat_map_join(after[..last], [after[last]], band => band.splices)
   if before.size > last {
     prove before == before[..last] + [before[last]]
+
+    // Both lists split before their last band, and what comes before that is the same.
     flat_map_join(before[..last], [before[last]], band => band.splices)
   }
 }
