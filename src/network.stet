@@ -50,6 +50,9 @@ pub fn Group.part(self) -> Part {
   }
 }
 
+// The network as it will be once every break is mended.
+pub fn Network.mended(self) -> Network { Network { ..self, broken: Set() } }
+
 pub fn Network.groups(self, part: Part) -> List<Group> {
   match part {
     :cable(id) => List.filled_by(@cables[id].tubes.size, tube => Group.tube(id, tube))

@@ -89,8 +89,8 @@ fn apartments_reached_by(building: Building, beams: [Beam]) -> Text {
   building.apartments().filter(name => beams.any(beam => beam.ends_in(name))).join(", ")
 }
 
-// Returns the words and their style.
-fn expected_label(building: Building, beams: [Beam], fiber: Str) -> (Text, Text) {
+// Returns the words and their style, leaving aside what mending the breaks would do.
+fn label_today(building: Building, beams: [Beam], fiber: Str) -> (Text, Text) {
   through = beams.filter(beam => beam.passes(fiber))
   served = apartments_reached_by(building, through.filter(beam => beam.is_lit))
   if served != "" { return (served, "bold ink") }
@@ -108,11 +108,20 @@ fn expected_label(building: Building, beams: [Beam], fiber: Str) -> (Text, Text)
   if is_spliced { ("unused", "faint ink") } else { ("spare", "italic green ink") }
 }
 
-fn check_labels(building: Building, beams: [Beam], place: Str, shown: Reading) {
+fn expected_labels(building: Building, beams: [Beam]) -> Map<Text, (Text, Text)> {
+  mended = Building { ..building, broken: [] }
+  mended_beams = mended.beams()
+  Map.of(building.pieces.flat_map(piece => piece.fibers()), fiber => {
+    today = label_today(building, beams, fiber)
+    (later, _) = label_today(mended, mended_beams, fiber)
+    if today.0 != "unused" or later == "unused" { return (fiber, today) }
+    (fiber, ("cut off from {later.trim_prefix("dark, to ")}", "red ink"))
+  })
+}
+
+fn check_labels(building: Building, labels: Map<Text, (Text, Text)>, place: Str, shown: Reading) {
   expect shown.rows().map(row => row.fiber).sorted() == building.fibers_in(place).sorted()
-  for row in shown.rows() {
-    expect (row.label, row.label_style) == expected_label(building, beams, row.fiber)
-  }
+  for row in shown.rows() { expect (row.label, row.label_style) == labels[row.fiber] }
 }
 
 fn place_name(place: Str) -> Text {
@@ -186,6 +195,7 @@ fn check_report(building: Building, beams: [Beam], printed: Str) {
 // Returns all that was shown, so that a test can tell what it has tried.
 fn check(building: Building) -> Text {
   beams = building.beams()
+  labels = expected_labels(building, beams)
   survey = Survey(listing.parse(building.listing()))
   expect survey.net.enclosures.map(enclosure => enclosure.name) == building.enclosures
   var output = report.describe(survey)
@@ -202,7 +212,7 @@ fn check(building: Building) -> Text {
     check_marks(building, enclosure.name, shown)
     check_splices(building, enclosure.name, shown)
     check_sides(building, enclosure.name, shown)
-    check_labels(building, beams, enclosure.name, shown)
+    check_labels(building, labels, enclosure.name, shown)
   }
 
   output
@@ -228,6 +238,7 @@ test "the first buildings have every kind of label, band and reason" {
     ">broken<",
     ">broken, to ",
     ">dark, to ",
+    ">cut off from ",
     ",</text>",
     ">×2<",
     ">×5<",

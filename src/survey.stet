@@ -91,6 +91,13 @@ pub fn Survey.use_of(self, end: End) -> Use {
 
   claim result is not :serves([])
 
+  // Nor does a fiber look free to take if it will serve someone once every break is mended.
+  claim every apartment: ApartmentId {
+    if is_served_through(@net.mended(), apartment, end.fiber) and is_in_its_place(@net, end) {
+      result is not :unused | :spare
+    }
+  }
+
   // Taking a spare never means cutting a splice, here or at the fiber's other end.
   claim if result == :spare {
     not @net.broken.has(end.fiber) and not @net.splices.mates.has(end)
@@ -126,6 +133,13 @@ pub fn Survey.use_of(self, end: End) -> Use {
 spec fn connects_to_nothing(net: Network, end: End) -> Bool {
   not net.broken.has(end.fiber)
     and every spliced, _ in net.splices.mates { spliced.fiber != end.fiber }
+}
+
+// A splitter's legs are all in one enclosure, so that's the only place to ask about one.
+spec fn is_in_its_place(net: Network, end: End) -> Bool {
+  end.fiber.group is :tube(_, _) or every spliced, _ in net.splices.mates {
+    if spliced.fiber == end.fiber { spliced.place == end.place }
+  }
 }
 
 spec fn is_served_through(net: Network, apartment: ApartmentId, fiber: Fiber) -> Bool {
