@@ -6,9 +6,6 @@
 - **May a splitter's outputs be part of a band?** Here they may, since they're numbered fibers too.
 - **Is a fiber a spare if it's spliced, but leads to no apartment?** Here it isn't. A spare has no
   splice at either end, so it can be taken without cutting anything. The others are "unused".
-- **Should a fiber on the line's side of a break name the apartment that's waiting for it?** Here it's
-  "unused", which the key explains as "leads to no apartment", so someone might take it before the
-  break is mended. It could read "cut off from 2C" instead.
 - **Is a splitter's loose input a spare if its outputs are spliced?** Here it is, unless light from it
   would reach an apartment. It could be "unused" instead.
 - **Should the sheet of an enclosure that's no longer listed be removed?** Here it stays, and may go on
@@ -26,6 +23,7 @@
 5. Every splice is drawn once, between the two fibers that it joins, and no other is drawn.
 6. Fibers keep their numbered order within a tube.
 7. Each fiber and tube is shown in its own color, and with that color's name.
+8. A fiber that would serve an apartment once every break was mended never reads "unused" or "spare".
 
 ## Other rules
 - The first mistake that's found in a listing is reported with its line, and nothing is saved. An
@@ -49,6 +47,8 @@
   if any of its fibers is. Apartments are listed in the order that cables first name them.
 - The path that's printed is an apartment's first that reaches the line, or else its longest.
 - "dark, to" and "broken, to" name the apartments that light from that fiber would reach.
+- A fiber that would read "unused" reads "cut off from 2C, 2D" if it would name those apartments, as
+  served or after "dark, to", were no fiber broken. That label is red, and isn't bold.
 - A cable is headed "from" where it brings light in, and otherwise "to". It brings light in if it comes
   from the incoming line, or if more of its fibers carry light in than out. In a tie, as in a dark
   cable, it does if an apartment's trace leads back along it, unless its far end is in an apartment.

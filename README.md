@@ -2,7 +2,8 @@
 
 Reads a caretaker's listing of a building's fiber network, and draws one SVG for each junction
 enclosure. Straight runs of splices fold into bands, and the exceptions are routed one by one. Each
-fiber is labeled with the apartments that it serves, or as spare, unused, dark or broken.
+fiber is labeled with the apartments that it serves, or as spare, unused, dark or broken. One that a
+break keeps from an apartment reads "cut off from 2C", so that nobody takes it before the repair.
 
     stet build -o tmp/splice-sheets
     tmp/splice-sheets examples/linden-court.txt --out tmp/sheets
@@ -68,7 +69,10 @@ network as it was read, and stop before anything is drawn or printed.
 - An apartment counts as served if, and only if, an unbroken path joins one of its fibers to the
   incoming line.
 - A fiber counts as serving all the apartments whose unbroken paths it's on, and no others. So one
-  that's in use never counts as spare, unused, dark or broken.
+  that's in use never counts as spare, unused, cut off, dark or broken.
+- A fiber that would serve an apartment once every break was mended never counts as unused or spare,
+  and if it counts as cut off, it names that apartment. For a splitter's leg, this takes it that the
+  leg is spliced only in its own enclosure, which is only tested.
 - A fiber that counts as a spare isn't broken, and has no splice at either end. Any such fiber that
   serves nobody counts as a spare, except perhaps a splitter's input.
 - Among fibers that serve nobody, just those listed as broken count as broken.
@@ -93,7 +97,8 @@ tubes of up to 26 fibers, in standard colors or their own. It covers:
 - That every fiber and tube is drawn, in its own color and with that color's name, and with the right
   rings, loose ends and break marks.
 - The words and style of each label and the words of each heading. That includes telling dark fibers
-  from unused ones, who is named after "dark, to" and "broken, to", and naming nobody twice.
+  from unused and cut-off ones, just who is named after "dark, to", "broken, to" and "cut off from",
+  and naming nobody twice.
 - That every splice is drawn once, between its two fibers, in the longest band that it can be in.
 - That routes never run along each other, that cables don't overlap, and that no cable has most of
   its splices turning back, leaving aside those to a splitter's input or to itself.

@@ -148,6 +148,7 @@ pub fn label_style(use: Use) -> (Font, Text) {
   match use {
     :serves(_) => (:label, svg.ink)
     :dark(_) | :broken(_) => (:label, svg.warning_ink)
+    :cut_off(_) => (:small, svg.warning_ink)
     :unused => (:small, svg.faint_ink)
     :spare => (:aside, svg.spare_ink)
   }

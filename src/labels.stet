@@ -46,6 +46,7 @@ pub fn use_lines(net: Network, use: Use) -> List<Text> {
     :dark(apartments) => "dark, to {names(net, apartments)}"
     :broken([]) => "broken"
     :broken(apartments) => "broken, to {names(net, apartments)}"
+    :cut_off(apartments) => "cut off from {names(net, apartments)}"
     :unused => "unused"
     :spare => "spare"
   }

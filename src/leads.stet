@@ -36,6 +36,22 @@ pub spec fn has_every_path(net: Network, leads: [Lead]) -> Bool {
   }
 }
 
+spec fn stops_at_break(lead: Lead, start: End) -> Bool {
+  lead.trace.stop == :broken and lead.trace.path.first() == start
+}
+
+pub spec fn stops_on_every_broken_path(net: Network, leads: [Lead]) -> Bool {
+  every apartment: ApartmentId {
+    every path: List<End> {
+      if joins_to_line(net.mended(), path, apartment) and not joins_to_line(net, path, apartment) {
+        any lead in leads {
+          lead.apartment == apartment and stops_at_break(lead, path[0])
+        }
+      }
+    }
+  }
+}
+
 // A path through one of a splitter's outputs goes through its input too.
 pub spec fn passes(path: [End], fiber: Fiber) -> Bool {
   any end in path {
@@ -48,6 +64,7 @@ pub spec fn passes(path: [End], fiber: Fiber) -> Bool {
 pub fn trace_apartments(net: Network) -> List<Lead> {
   claim every lead in result { is_sound(net, lead) }
   claim has_every_path(net, result)
+  claim stops_on_every_broken_path(net, result)
 
   var leads = List<Lead>()
   starts = ends_in_apartments(net).sorted_by(start => start.0)
@@ -61,10 +78,58 @@ pub fn trace_apartments(net: Network) -> List<Lead> {
       }
     }
 
+    invariant every done in 0..at {
+      every path: List<End> {
+        if reaches_line(net.mended(), path)
+            and not reaches_line(net, path)
+            and path[0] == starts[done].1 {
+          leads[done].apartment == starts[done].0 and stops_at_break(leads[done], path[0])
+        }
+      }
+    }
+
     leads.push(Lead { apartment, trace: tracing.trace_back(net, start) })
   }
 
   leads
+}
+
+// Whether these leads follow each path that mending the breaks would make whole.
+pub spec fn has_every_mended_path(net: Network, leads: [Lead]) -> Bool {
+  every apartment: ApartmentId {
+    every path: List<End> {
+      if joins_to_line(net.mended(), path, apartment) and not joins_to_line(net, path, apartment) {
+        any lead in leads { follows(lead, path, apartment) }
+      }
+    }
+  }
+}
+
+// Traces again, as if no fiber were broken, the leads that stop at a break. The others wouldn't
+// change.
+pub fn trace_past_breaks(net: Network, leads: [Lead]) -> List<Lead> {
+  claim if stops_on_every_broken_path(net, leads) { has_every_mended_path(net, result) }
+
+  mended = net.mended()
+  var retraced = List<Lead>()
+  for at, lead in leads {
+    invariant every done in leads[..at] {
+      every path: List<End> {
+        if reaches_line(mended, path) and stops_at_break(done, path[0]) {
+          any each in retraced { follows(each, path, done.apartment) }
+        }
+      }
+    }
+
+    if lead.trace.stop == :broken {
+      retraced.push(Lead {
+        apartment: lead.apartment,
+        trace: tracing.trace_back(mended, lead.trace.path[0]),
+      })
+    }
+  }
+
+  retraced
 }
 
 fn ends_in_apartments(net: Network) -> List<(ApartmentId, End)> {

@@ -51,7 +51,11 @@ pub fn Group.part(self) -> Part {
 }
 
 // The network as it will be once every break is mended.
-pub fn Network.mended(self) -> Network { Network { ..self, broken: Set() } }
+pub fn Network.mended(self) -> Network {
+  claim result.broken.is_empty() and identical(self, Network { ..result, broken: @broken })
+
+  Network { ..self, broken: Set() }
+}
 
 pub fn Network.groups(self, part: Part) -> List<Group> {
   match part {

@@ -35,7 +35,7 @@ pub fn draw(survey: Survey, id: EnclosureId) -> Text {
   frame = Frame { left: left.width, right: width - right.width, top, tray: routed, ports }
   bottom = top + page.height * row_height
 
-  svg.document(width, bottom + 4 * key_line_height + 2 * margin, enclosure.name, [
+  svg.document(width, bottom + 5 * key_line_height + 2 * margin, enclosure.name, [
     svg.text(margin, 44, enclosure.name, :title),
     svg.text(margin, 68, subtitle, :detail),
     svg.text(margin, 88, tally(folded), :small, svg.faint_ink),
@@ -71,6 +71,7 @@ fn key_to_labels(x: Int, first_y: Int) -> Html {
   entries: List<(Use, Text, Text)> = [
     (:serves([]), "bold", "the apartments that it serves"),
     (:dark([]), "dark", "doesn't reach the incoming line"),
+    (:cut_off([]), "cut off", "a break keeps it from these apartments"),
     (:unused, "unused", "spliced, but leads to no apartment"),
     (:spare, "spare", "spliced at neither end"),
   ]

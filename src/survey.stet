@@ -1,16 +1,18 @@
 // Works out from the apartments' traces what each fiber is used for.
 import ./leads {
-  Lead, has_every_path, index_by_apartment, index_by_fiber, is_index_by_apartment,
-  is_index_by_fiber, is_sound, joins_to_line, passes, trace_apartments,
+  Lead, has_every_mended_path, has_every_path, index_by_apartment, index_by_fiber,
+  is_index_by_apartment, is_index_by_fiber, is_sound, joins_to_line, passes, trace_apartments,
+  trace_past_breaks,
 }
 import ./network { ApartmentId, CableId, End, Fiber, Network, Place }
 import ./tracing { Trace, is_lit }
 
 pub type Use =
   | serves(List<ApartmentId>)
-  | dark(List<ApartmentId>)    // It leads to these apartments, but not to the incoming line.
-  | broken(List<ApartmentId>)  // These apartments' traces stop at it.
-  | unused                     // It's spliced, but leads to no apartment.
+  | dark(List<ApartmentId>)     // It leads to these apartments, but not to the incoming line.
+  | broken(List<ApartmentId>)   // These apartments' traces stop at it.
+  | cut_off(List<ApartmentId>)  // It would be unused, but leads to these apartments past a break.
+  | unused                      // It's spliced, but leads to no apartment.
   | spare
 
 pub type Survey {
@@ -19,24 +21,32 @@ pub type Survey {
   leads_of: Map<ApartmentId, List<Size>>,
   leads_through: Map<Fiber, List<Size>>,
   outlets: Set<End>,
+  // The leads that stop at a break, as they'll be once every break is mended.
+  mended_leads: List<Lead>,
+  mended_leads_through: Map<Fiber, List<Size>>,
 }
   claim every lead in @leads { is_sound(@net, lead) }
   claim has_every_path(@net, @leads)
   claim is_index_by_apartment(@leads_of, @leads)
   claim is_index_by_fiber(@leads_through, @leads)
+  claim has_every_mended_path(@net, @mended_leads)
+  claim is_index_by_fiber(@mended_leads_through, @mended_leads)
 
 pub fn Survey.new(take net: Network) -> Survey {
   claim identical(result.net, old net)
 
   leads = trace_apartments(net)
+  mended_leads = trace_past_breaks(net, leads)
   var outlets = Set<End>()
   for lead in leads { outlets.extend(lead.trace.path) }
   Survey {
     leads_of: index_by_apartment(leads),
     leads_through: index_by_fiber(leads),
+    mended_leads_through: index_by_fiber(mended_leads),
     net,
     leads,
     outlets,
+    mended_leads,
   }
 }
 
@@ -94,8 +104,10 @@ pub fn Survey.use_of(self, end: End) -> Use {
   // Nor does a fiber look free to take if it will serve someone once every break is mended.
   claim every apartment: ApartmentId {
     if is_served_through(@net.mended(), apartment, end.fiber) and is_in_its_place(@net, end) {
-      result is not :unused | :spare
+      result is not :unused | :spare and if result is :cut_off(named) { named.has(apartment) }
     }
+  } by {
+    mending_needs_no_loose_fiber(@net, apartment, end)
   }
 
   // Taking a spare never means cutting a splice, here or at the fiber's other end.
@@ -121,13 +133,16 @@ pub fn Survey.use_of(self, end: End) -> Use {
   served = @apartments_through(end.fiber, with_line: true)
   if not served.is_empty() { return :serves(served) }
 
-  cut_off = @apartments_through(end.fiber, with_line: false)
-  if @net.broken.has(end.fiber) { return :broken(cut_off) }
+  in_the_dark = @apartments_through(end.fiber, with_line: false)
+  if @net.broken.has(end.fiber) { return :broken(in_the_dark) }
 
   // An unspliced fiber into an apartment is a spare. A splitter's input isn't, if someone needs it.
-  is_needed_input = end.fiber.group is :input(_) and not cut_off.is_empty()
+  is_needed_input = end.fiber.group is :input(_) and not in_the_dark.is_empty()
   if not is_spliced(@net, end) and not is_needed_input { return :spare }
-  if cut_off.is_empty() { :unused } else { :dark(cut_off) }
+  if not in_the_dark.is_empty() { return :dark(in_the_dark) }
+
+  waiting = @apartments_past_breaks(end.fiber)
+  if waiting.is_empty() { :unused } else { :cut_off(waiting) }
 }
 
 spec fn connects_to_nothing(net: Network, end: End) -> Bool {
@@ -144,6 +159,38 @@ spec fn is_in_its_place(net: Network, end: End) -> Bool {
 
 spec fn is_served_through(net: Network, apartment: ApartmentId, fiber: Fiber) -> Bool {
   any path: List<End> { joins_to_line(net, path, apartment) and passes(path, fiber) }
+}
+
+proof fn mending_needs_no_loose_fiber(net: Network, apartment: ApartmentId, end: End) {
+  claim if is_served_through(net.mended(), apartment, end.fiber) and is_in_its_place(net, end) {
+    is_served_through(net, apartment, end.fiber)
+      or net.broken.has(end.fiber)
+      or has_splice(net, end)
+  }
+
+  prove every path: List<End> {
+    if joins_to_line(net.mended(), path, apartment)
+        and passes(path, end.fiber)
+        and is_in_its_place(net, end) {
+      joins_to_line(net, path, apartment) or net.broken.has(end.fiber) or has_splice(net, end)
+    }
+  } by {
+    if path.size > 1 { long_path_is_spliced(net.mended(), path, end) }
+  }
+}
+
+spec fn has_splice(net: Network, end: End) -> Bool {
+  :tube(id, _) = end.fiber.group else return net.splices.mates.has(end)
+  cable = net.cables.get(Int(id)) else return false
+  net.splices.mates.has(End { ..end, place: cable.from })
+    or net.splices.mates.has(End { ..end, place: cable.to })
+}
+
+proof fn long_path_is_spliced(net: Network, path: [End], end: End) {
+  require tracing.reaches_line(net, path) and path.size > 1 and path[0].fiber.group is :tube(_, _)
+  require passes(path, end.fiber) and is_in_its_place(net, end)
+
+  claim has_splice(net, end)
 }
 
 fn Survey.apartments_through(self, fiber: Fiber, with_line: Bool) -> List<ApartmentId> {
@@ -174,6 +221,19 @@ fn Survey.apartments_through(self, fiber: Fiber, with_line: Bool) -> List<Apartm
     }
   }
 
+  apartments
+}
+
+fn Survey.apartments_past_breaks(self, fiber: Fiber) -> List<ApartmentId> {
+  claim every apartment: ApartmentId {
+    if is_served_through(@net.mended(), apartment, fiber) {
+      is_served_through(@net, apartment, fiber) or result.has(apartment)
+    }
+  }
+
+  positions = @mended_leads_through.get(fiber) else return []
+  var apartments = positions.map(at => @mended_leads[at].apartment)
+  apartments.dedup()
   apartments
 }
 

@@ -5,6 +5,7 @@ fn use_in(survey: Survey, fiber: Str) -> Text {
     :serves(ids) => ("serves", ids)
     :dark(ids) => ("dark", ids)
     :broken(ids) => ("broken", ids)
+    :cut_off(ids) => ("cut off", ids)
     :unused => return "unused"
     :spare => return "spare"
   }
@@ -36,4 +37,14 @@ test "a break, and a splice at the far end" {
   expect use_in(survey, "a.white.1") == "dark A"
   expect [1, 2, 3, 4].map(number => use_in(survey, "up.red.{number}"))
     == ["broken A", "unused", "broken ", "spare"]
+}
+
+test "a fiber that's cut off names each apartment once and in order, with or without the line" {
+  survey = Survey(box_with("""
+    splice {each("street", "stub")}.1.1 to S.in; splice S.1 to c.1.1; splice S.2-3 to d.1.1-2
+    cable c from box to apartment B; tube red 1; broken red.1
+    cable d from box to apartment A; tube red 2; broken red.1-2
+    """))
+  expect use_in(survey, "S.in") == "cut off AB"
+  expect use_in(survey, "S.1") == "cut off B"
 }

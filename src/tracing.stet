@@ -87,6 +87,19 @@ pub fn trace_back(net: Network, start: End) -> Trace {
     }
   }
 
+  // And if nothing but breaks keeps a path from the line, the trace stops at a break.
+  claim every other: List<End> {
+    if reaches_line(net.mended(), other) and not reaches_line(net, other) and other[0] == start {
+      result.stop == :broken
+    }
+  } by {
+    if result.stop == :incoming {
+      only_one_path(net.mended(), result.path, other)
+    } else if result.stop != :broken {
+      no_path_is_missed(net.mended(), result.path, other)
+    }
+  }
+
   var path: List<End> = [start], seen = Set.of([start]), end = start
   loop {
     invariant path.first() == start and path.last() == end
@@ -95,6 +108,7 @@ pub fn trace_back(net: Network, start: End) -> Trace {
     // The path so far is unbroken, and it's the only way for light to get to its start.
     invariant every at in 1..path.size { feeds(net, path[at], path[at - 1]) }
     invariant every at in 0..path.size - 1 { is_fed_only_from(net, path[at], path) }
+    invariant every at in 0..path.size - 1 { is_fed_only_from(net.mended(), path[at], path) }
 
     end = match step_back(net, end) {
       :stop(stop) => return Trace { path, stop }
