@@ -188,3 +188,22 @@ test "only a fiber that's cut off names the apartments behind every break" with 
     ]
   })
 }
+
+test "Weiß and Weiss are two apartments, and Weiss and WEISS are one" with scenarios {
+  with_tool(() => {
+    result = run_on("""
+      cable street from incoming to hall; tube blue 2
+      cable d1 from hall to apartment Weiß; tube white 1
+      cable d2 from hall to apartment Weiss; tube white 1
+      cable d3 from hall to apartment WEISS; tube white 1
+      enclosure hall; splice street.blue.1 to d1.white.1
+      """)
+    stdout = """
+      Weiß   served      d1.white.1 < street.blue.1 < incoming line
+      Weiss  NOT SERVED  d2.white.1, which isn't spliced in hall
+      1 of 2 apartments served
+
+      """
+    expect result == CommandResult { stdout }
+  })
+}
