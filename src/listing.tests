@@ -142,3 +142,45 @@ test "a name can't hide an invisible mark" {
   expect mistake_in("enclosure a{each("\u{fe0f}", "\u{34f}", "\u{200b}")}")
     .contains("can't be a name")
 }
+
+// Ways to write some letters, each with the small letters that a reader takes it for.
+const spellings: List<(Text, Text)> = [
+  ("", ""),
+  ("s", "s"),
+  ("S", "s"),
+  ("ſ", "s"),
+  ("ss", "ss"),
+  ("SS", "ss"),
+  ("ß", "ß"),
+  ("ẞ", "ß"),
+  ("ﬆ", "st"),
+  ("T", "t"),
+  ("u", "u"),
+  ("ü", "ü"),
+  ("U\u{308}", "ü"),
+  ("Σ", "σ"),
+  ("ς", "σ"),
+]
+
+test "two names are one apartment just if they have the same letters, and ß is a letter of its own" {
+  names = spellings.flat_map(one => spellings.map(next => ("1{one.0}{next.0}", "1{one.1}{next.1}")))
+  var text = ""
+  for at, (written, _) in names {
+    text += "cable c{at} from incoming to apartment {written}\ntube red 1\n"
+  }
+
+  net = parse(text)
+  for at, (written, letters) in names {
+    :apartment(id) = net.cables[at].to else panic("each cable goes to an apartment")
+    first_alike = names.first_where(name => name.1 == letters) else panic("it's like itself")
+    expect (written, net.apartments[id].name) == (written, first_alike.0)
+  }
+}
+
+test "in other names than an apartment's, ß matches ss" {
+  expect mistake_in("""
+    cable Straße from incoming to GROSS; tube red 1
+    enclosure groß; splitter weiß 1:2; splice STRASSE.1.1 to weiss.in
+    """)
+    == "no mistake"
+}
