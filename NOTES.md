@@ -10,8 +10,6 @@
   would reach an apartment. It could be "unused" instead.
 - **Should the sheet of an enclosure that's no longer listed be removed?** Here it stays, and may go on
   showing apartments as served. Removing it would risk a file that the program didn't make.
-- **Are Weiß and Weiss one apartment?** Here they are, since both are WEISS in capitals. So if they're
-  two, the report lists one, as served if either is. A second spelling could be refused instead.
 
 ## Rules that must always hold
 1. No fiber end is spliced twice.
@@ -32,9 +30,8 @@
 - The output folder is made if it's missing. Each sheet replaces the file of its name, unless that's
   the listing, whether it was named or given by `< file`. Other files stay, even the sheet of an
   enclosure that's no longer listed.
-- Names match whatever their case. An apartment's is any printable word without a comma. Others have
-  letters with their accents and vowel signs, digits, - and _, and can't be `apartment`, `incoming`,
-  `nowhere` or `to`.
+- An apartment's name is any printable word without a comma. Other names have letters with their
+  accents and vowel signs, digits, - and _, and can't be `apartment`, `incoming`, `nowhere` or `to`.
 - An apartment that's named spare, unused, dark or broken is labeled as in "apartment spare", so that
   its name can't be taken for a marking.
 - A label lists apartments from left to right, even if their names are Hebrew or Arabic. For that, a

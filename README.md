@@ -57,6 +57,9 @@ In a splice, a cable's fibers are `CABLE.TUBE.FIBERS`. The tube is a color or a 
 are a color, a number or a range such as `1-4` or `4-1`. A splitter's legs are `S1.in`, `S1.3` or
 `S1.1-8`.
 
+Names match whatever their case, so Weiss and WEISS are one apartment. In an apartment's name, ß and ẞ
+match each other but not ss or SS, so Weiß is another apartment. In other names, ß does match ss.
+
 The colors are blue, orange, green, brown, slate (gray, grey), white, red, black, yellow, violet
 (purple), rose (pink), aqua (turquoise) and clear. A fiber with ring marks is written `blue+ring`.
 

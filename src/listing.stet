@@ -229,7 +229,8 @@ fn apartment_key(line: Line, name: Str) -> Text {
     fail line.mistake("an apartment's name can't have a comma or an unprintable character")
   }
 
-  unicode.name_key(name)
+  // `name_key` would turn ß into ss, but Weiß and Weiss may be neighbors.
+  unicode.split_where(name, c => c is 'ß' | 'ẞ').map(unicode.name_key).join("ß")
 }
 
 const reserved_words: List<Text> = ["apartment", "incoming", "nowhere", "to"]
