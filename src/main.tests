@@ -207,3 +207,27 @@ test "Weiß and Weiss are two apartments, and Weiss and WEISS are one" with scen
     expect result == CommandResult { stdout }
   })
 }
+
+test "the sheet of an enclosure that's no longer listed is named, and stays" with scenarios {
+  with_tool(() => {
+    street = "cable street from incoming to hall; tube blue 2"
+    first = run_on("""
+      {street}; cable riser from hall to attic; tube blue 2
+      cable drop from attic to apartment 3A; tube white 1
+      enclosure hall; splice street.blue.1 to riser.blue.1
+      enclosure attic; splice riser.blue.1 to drop.white.1
+      """)
+    expect first == CommandResult {
+      stdout: "3A  served  drop.white.1 < riser.blue.1 < street.blue.1 < incoming line\n1 of 1 apartment served\n",
+    }
+
+    before = read_file("sheets/attic.svg") else panic("it was just saved")
+    later = run_on("{street}; cable drop from hall to apartment 3A; tube white 1; enclosure hall")
+    expect later == CommandResult {
+      stdout: "3A  NOT SERVED  drop.white.1, which isn't spliced in hall\n0 of 1 apartment served\n",
+      stderr: "splice-sheets: attic.svg isn't from this listing, and may be out of date\n",
+    }
+
+    expect read_file("sheets/attic.svg") == before
+  })
+}
