@@ -231,3 +231,44 @@ test "the sheet of an enclosure that's no longer listed is named, and stays" wit
     expect read_file("sheets/attic.svg") == before
   })
 }
+
+fn warnings_about(names: [Text]) -> Text {
+  names
+    .map(name => "splice-sheets: {name} isn't from this listing, and may be out of date\n")
+    .join("")
+}
+
+// In byte order, with whether each has to be named when only the hall is listed.
+const leftovers: List<(Text, Bool)> = [
+  (".svg", true),
+  ("10.svg", true),
+  ("9.svg", true),
+  ("Hall.svg", true),
+  ("a b.svg", true),
+  ("a.SVG", false),
+  ("a.svg", true),
+  ("a.svg.bak", false),
+  ("asvg", false),
+  ("hall.svg", false),
+  ("hall.svg.svg", true),
+  ("old.svg/attic.svg", false),
+  ("z.svg", true),
+  ("ä.svg", true),
+]
+
+type Leftover = Int where 0 <= it < 14
+
+test "whatever the folder holds, each other .svg file is named, and none is changed" (
+  picks: List<Leftover>,
+) with scenarios {
+  with_tool(() => {
+    names = picks.map(pick => leftovers[pick].0)
+    for name in names { write_file("sheets/{name}", "old") }
+    others = leftovers.filter(each => each.1 and names.has(each.0)).map(each => each.0)
+    expect run_on("enclosure hall")
+      == CommandResult { stdout: "0 of 0 apartments served\n", stderr: warnings_about(others) }
+    for name in names {
+      expect (read_file("sheets/{name}") == "old") == (name != "hall.svg")
+    }
+  })
+}
