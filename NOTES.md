@@ -8,8 +8,6 @@
   splice at either end, so it can be taken without cutting anything. The others are "unused".
 - **Is a splitter's loose input a spare if its outputs are spliced?** Here it is, unless light from it
   would reach an apartment. It could be "unused" instead.
-- **Should the sheet of an enclosure that's no longer listed be removed?** Here it stays, and may go on
-  showing apartments as served. Removing it would risk a file that the program didn't make.
 
 ## Rules that must always hold
 1. No fiber end is spliced twice.
@@ -22,14 +20,17 @@
 6. Fibers keep their numbered order within a tube.
 7. Each fiber and tube is shown in its own color, and with that color's name.
 8. A fiber that would serve an apartment once every break was mended never reads "unused" or "spare".
+9. No file is changed or removed but the sheets of the listed enclosures.
 
 ## Other rules
 - The first mistake that's found in a listing is reported with its line, and nothing is saved. An
   apartment that isn't served isn't a mistake, so the exit code is still 0.
 - A line ends at LF, CR LF, a lone CR or any other of Unicode's line breaks.
 - The output folder is made if it's missing. Each sheet replaces the file of its name, unless that's
-  the listing, whether it was named or given by `< file`. Other files stay, even the sheet of an
-  enclosure that's no longer listed.
+  the listing, whether it was named or given by `< file`.
+- Other `.svg` files directly in the folder are named in byte order, once the sheets are saved and
+  before the report, with any control characters escaped. A link counts as a file, but a folder or a
+  name in `.SVG` doesn't. If the folder can't be listed, nothing is said, and the run still succeeds.
 - An apartment's name is any printable word without a comma. Other names have letters with their
   accents and vowel signs, digits, - and _, and can't be `apartment`, `incoming`, `nowhere` or `to`.
 - An apartment that's named spare, unused, dark or broken is labeled as in "apartment spare", so that

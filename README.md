@@ -16,6 +16,11 @@ That saves basement.svg, floor-1.svg and so on, and prints each apartment's path
 Give `-` as the listing to read standard input. The exit code is 1 for a mistake in the listing, such
 as an end that's spliced twice, and 2 for a wrong option or a file that can't be read or saved.
 
+Nothing is removed from the folder. Each other `.svg` file there is named on standard error, which
+doesn't change the exit code:
+
+    splice-sheets: attic.svg isn't from this listing, and may be out of date
+
 ## The listing
 
 ```
@@ -91,6 +96,9 @@ network as it was read, and stop before anything is drawn or printed.
 - When a tube is laid out, each of its fibers gets one row, in numbered order from the top down, with
   that fiber's own use and splice.
 
+The compiler also checks that the program changes files only by making folders and saving sheets.
+That it saves under just the listed enclosures' names is only tested.
+
 ## What's only tested
 
 One test reads each sheet back by following its lines, and compares the sheets and the report with a
@@ -107,6 +115,9 @@ tubes of up to 26 fibers, in standard colors or their own. It covers:
   its splices turning back, leaving aside those to a splitter's input or to itself.
 - That a Hebrew or Arabic name on a sheet is kept apart from the words after it.
 - Each printed path, and the reason where one stops.
+
+Other tests try 225 spellings of apartments' names, to see which match, and generated leftovers in the
+output folder, to see which are named and that none is changed.
 
 Examples cover reading the listing and its mistakes, putting cables that bring light in on the left,
 and saving the files, but never over the listing. A script draws a tower of 4,608 apartments, which

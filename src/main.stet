@@ -1,12 +1,17 @@
 import cli
 import io
 import system
+import unicode
 import ./listing
-import ./network { EnclosureId }
+import ./network { Enclosure, EnclosureId }
 import ./report
 import ./sections { Mistake }
 import ./sheet
 import ./survey { Survey }
+
+// Nothing is removed or renamed, and a file is only changed by saving the sheets.
+claim never uses files except [files.read, io.make_folders, io.save]
+claim never uses io.save except [save_sheets]
 
 // Draws a splice sheet for each enclosure, and traces each apartment to the incoming line.
 data Options {
@@ -20,6 +25,7 @@ fn run(options: Options) {
   (source, origin) = read_listing(options.listing.path())
   survey = Survey(listing.parse(sections.decode(source)))
   save_sheets(survey, options.out.path(), origin)
+  warn_of_leftovers(options.out.path(), survey.net.enclosures.map(sheet_name))
   io.with_stdout(add => add(report.describe(survey)))
 }
 
@@ -30,12 +36,14 @@ fn read_listing(path: Path?) -> (List<u8>, io.Stat?) {
   (file.read_all(), file.stat())
 }
 
+fn sheet_name(enclosure: Enclosure) -> Text { "{enclosure.name}.svg" }
+
 type WouldReplaceListing { file_name: Text }
 
 fn save_sheets(survey: Survey, folder: Path, origin: io.Stat?) {
   io.make_folders(folder)
   for id: EnclosureId, enclosure in survey.net.enclosures {
-    file_name = "{enclosure.name}.svg"
+    file_name = sheet_name(enclosure)
     path: Path = "{folder}/{file_name}"
     if origin is some(input) and io.stat(path) is some(output) and input.is_same_file(output) {
       fail WouldReplaceListing { file_name }
@@ -43,6 +51,31 @@ fn save_sheets(survey: Survey, folder: Path, origin: io.Stat?) {
 
     io.save(path, sheet.draw(survey, id))
   }
+}
+
+// The sheets are saved by now, so a folder that can't be listed doesn't fail the run.
+fn warn_of_leftovers(folder: Path, sheets: [Text]) {
+  names = leftovers_in(folder, sheets) catch _ { return }
+  for name in names {
+    Log.line(
+      "splice-sheets: {system.unquoted_line(name)} isn't from this listing, and may be out of date"
+    )
+  }
+}
+
+fn leftovers_in(folder: Path, sheets: [Text]) -> List<Text> {
+  sheets_by_key = Map.of(sheets, name => (unicode.name_key(name), name))
+  var names = List<Text>()
+  for entry in io.list(folder) {
+    if entry.stat.kind == :folder or not entry.name.ends_with(".svg") { continue }
+
+    // On a disk that ignores case, the attic.svg that was just saved may be listed as Attic.svg.
+    is_sheet = sheets_by_key.get(unicode.name_key(entry.name)) is some(own)
+      and (own == entry.name or io.stat("{folder}/{own}")?.is_same_file(entry.stat) == true)
+    if not is_sheet { names.push(entry.name) }
+  }
+
+  names.sorted_by(system.raw_name_bytes)
 }
 
 fn complain(exit_code: u8, message: Str) -> u8 {

@@ -1,4 +1,5 @@
 // These tests run the real main on a simulated machine.
+import file_details
 import server/scenarios { CommandResult, read_file, run_command, write_file }
 import ./reading { Reading }
 
@@ -270,5 +271,34 @@ test "whatever the folder holds, each other .svg file is named, and none is chan
     for name in names {
       expect (read_file("sheets/{name}") == "old") == (name != "hall.svg")
     }
+  })
+}
+
+test "a sheet that was just saved isn't a leftover on a disk that ignores case" with scenarios {
+  with_tool(() => {
+    scenarios.main_host().edit_disk(disk => { disk.ignores_case = true })
+    expect run_on("enclosure Hall; enclosure Attic").stderr == ""
+    expect run_on("enclosure hall").stderr == warnings_about(["Attic.svg"])
+  })
+}
+
+test "a folder that can't be listed still gets its sheets" with scenarios {
+  with_tool(() => {
+    write_file("sheets/attic.svg", "old")
+    scenarios.main_host().run_function(() => {
+      file_details.chmod("sheets", 0o300) catch e { panic("{e}") }
+    })
+
+    expect run_on("enclosure hall") == CommandResult { stdout: "0 of 0 apartments served\n" }
+    expect read_file("sheets/hall.svg") is not none
+  })
+}
+
+test "leftovers aren't named unless the sheets were saved" with scenarios {
+  with_tool(() => {
+    for name in ["attic.svg", "hall.svg/in-the-way"] { write_file("sheets/{name}", "old") }
+    (lines, exit_code) = each(("enclosure", 1), ("enclosure hall", 2))
+    result = run_on(lines)
+    expect result.exit_code == exit_code and not result.stderr.contains("attic.svg")
   })
 }

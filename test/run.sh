@@ -27,3 +27,14 @@ status=0
 test "$status" -eq 2
 grep -qx 'splice-sheets: hall.svg would replace the listing' complaint
 cmp listing.txt sheets/hall.svg
+
+# Links and odd names are named too, a line each and in byte order, and nothing is changed.
+mkdir odd
+echo old > outside
+ln -s ../outside odd/link.svg
+for name in 'two\nlines' '\200' '\303\244'; do echo old > "odd/$(printf "$name").svg"; done
+"$PROGRAM" listing.txt -o odd > again 2> warnings
+cmp report again
+printf "splice-sheets: %s.svg isn't from this listing, and may be out of date\n" \
+  link 'two\x0alines' '\x{80}' ä | diff - warnings
+test "$(cat odd/link.svg)" = old
