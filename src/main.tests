@@ -302,3 +302,25 @@ test "leftovers aren't named unless the sheets were saved" with scenarios {
     expect result.exit_code == exit_code and not result.stderr.contains("attic.svg")
   })
 }
+
+test "a loose input isn't a spare if its splitter's outputs are spliced" with scenarios {
+  with_tool(() => {
+    result = run_on("""
+      cable riser from hall to nowhere; tube blue 2
+      cable drop from hall to apartment 1A; tube white 1; broken white.1
+      enclosure hall; splitter S1 1:2; splitter S2 1:2; splitter S3 1:2
+      splice S1.1-2 to riser.blue.1-2; splice S2.1 to drop.white.1
+      """)
+    expect result == CommandResult {
+      stdout: "1A  NOT SERVED  drop.white.1, which is broken\n0 of 1 apartment served\n",
+    }
+
+    expect labels_on("hall").filter(label => label.contains(".in") or label.starts_with("S2")) == [
+      "S1.in: unused",
+      "S2.1: cut off from 1A",
+      "S2.2: spare",
+      "S2.in: cut off from 1A",
+      "S3.in: spare",
+    ]
+  })
+}
