@@ -77,6 +77,10 @@ pub fn Building.mate(self, place: Str, fiber: Str) -> Text? {
   none
 }
 
+pub fn Building.is_spliced(self, fiber: Str) -> Bool {
+  @enclosures.any(place => @mate(place, fiber) is not none)
+}
+
 pub fn Building.listing(self) -> Text {
   var text = ""
   for piece in @pieces.filter(each => not each.is_splitter()) {

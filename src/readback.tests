@@ -100,10 +100,9 @@ fn label_today(building: Building, beams: [Beam], fiber: Str) -> (Text, Text) {
     return (if beyond == "" { "broken" } else { "broken, to {beyond}" }, "bold red ink")
   }
 
-  is_spliced = building.enclosures.any(place => building.mate(place, fiber) is not none)
-  if beyond != "" and (is_spliced or fiber.ends_with(".in")) {
-    return ("dark, to {beyond}", "bold red ink")
-  }
+  legs = if fiber.ends_with(".in") { building.piece_of(fiber).fibers() } else { [fiber] }
+  is_spliced = legs.any(leg => building.is_spliced(leg))
+  if beyond != "" and is_spliced { return ("dark, to {beyond}", "bold red ink") }
 
   if is_spliced { ("unused", "faint ink") } else { ("spare", "italic green ink") }
 }

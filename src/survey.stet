@@ -121,12 +121,17 @@ pub fn Survey.use_of(self, end: End) -> Use {
     }
   }
 
-  // A tube's fiber or a splitter's output that connects to nothing is a spare, unless it's lit.
-  claim if result is not :serves(_)
-      and end.fiber.group is not :input(_)
-      and connects_to_nothing(@net, end) {
-    result == :spare
+  // Light that's put into a spare input goes no further than its splitter.
+  claim if result == :spare and end.fiber.group is :input(id) {
+    every leg: Fiber {
+      if @net.is_in_part(leg, :splitter(id)) {
+        not @net.splices.mates.has(End { ..end, fiber: leg })
+      }
+    }
   }
+
+  // A fiber that connects to nothing is a spare, unless it's lit.
+  claim if result is not :serves(_) and connects_to_nothing(@net, end) { result == :spare }
 
   claim if result is not :serves(_) { (result is :broken(_)) == @net.broken.has(end.fiber) }
 
@@ -146,8 +151,10 @@ pub fn Survey.use_of(self, end: End) -> Use {
 }
 
 spec fn connects_to_nothing(net: Network, end: End) -> Bool {
-  not net.broken.has(end.fiber)
-    and every spliced, _ in net.splices.mates { spliced.fiber != end.fiber }
+  not net.broken.has(end.fiber) and every spliced, _ in net.splices.mates {
+    spliced.fiber != end.fiber
+      and if end.fiber.group is :input(id) { spliced.fiber.group.part() != :splitter(id) }
+  }
 }
 
 // A splitter's legs are all in one enclosure, so that's the only place to ask about one.
