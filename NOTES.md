@@ -1,13 +1,7 @@
 # Notes
 
 ## Open questions about the spec
-- **Does a path count if it goes through a splitter backwards?** Here it doesn't. Light passes only
-  from a splitter's input to its outputs, so an apartment that's spliced to an input isn't served.
-- **May a splitter's outputs be part of a band?** Here they may, since they're numbered fibers too.
-- **Is a fiber a spare if it's spliced, but leads to no apartment?** Here it isn't. A spare has no
-  splice at either end, so it can be taken without cutting anything. The others are "unused".
-- **Is a splitter's loose input a spare if its outputs are spliced?** Here it is, unless light from it
-  would reach an apartment. It could be "unused" instead.
+None.
 
 ## Rules that must always hold
 1. No fiber end is spliced twice.
@@ -44,6 +38,11 @@
 - There may be several incoming cables, and several cables to one apartment. An apartment is served
   if any of its fibers is. Apartments are listed in the order that cables first name them.
 - The path that's printed is an apartment's first that reaches the line, or else its longest.
+- Light passes only from a splitter's input to its outputs, so a path through one backwards serves
+  nobody.
+- A spare has no splice at either end, so it can be taken without cutting anything. A splitter's input
+  is a spare only if none of that splitter's legs is spliced, but a loose output always is one. Any
+  other whole fiber that leads to no apartment is "unused".
 - "dark, to" and "broken, to" name the apartments that light from that fiber would reach.
 - A fiber that would read "unused" reads "cut off from 2C, 2D" if it would name those apartments, as
   served or after "dark, to", were no fiber broken. That label is red, and isn't bold.
@@ -54,4 +53,4 @@
   except that a cable changes sides if most of its splices would turn back. Splices to a splitter's
   input, or within one cable, don't count toward that.
 - A band has at least two splices, and stays within one tube, or one splitter's outputs, at each end.
-  The numbers at its ends may differ, as in 5-8 to 1-4.
+  The numbers at its ends may differ, as in 5-8 to 1-4. Outputs fold into bands as fibers do.

@@ -81,8 +81,8 @@ network as it was read, and stop before anything is drawn or printed.
 - A fiber that would serve an apartment once every break was mended never counts as unused or spare,
   and if it counts as cut off, it names that apartment. For a splitter's leg, this takes it that the
   leg is spliced only in its own enclosure, which is only tested.
-- A fiber that counts as a spare isn't broken, and has no splice at either end. Any such fiber that
-  serves nobody counts as a spare, except perhaps a splitter's input.
+- A fiber that counts as a spare isn't broken, and has no splice at either end. If it's a splitter's
+  input, none of that splitter's legs is spliced. Any such fiber that serves nobody counts as a spare.
 - Among fibers that serve nobody, just those listed as broken count as broken.
 - If a cable between two enclosures has light going just one way, it counts as bringing light to the
   enclosure where that comes out, and not to the other. No cable counts as bringing light from an

@@ -12,6 +12,7 @@ import ./tray { Frame }
 
 const margin = 24
 const top = 108
+const key_width = 760
 const key_column_width = 330
 const key_line_height = 20
 
@@ -29,7 +30,7 @@ pub fn draw(survey: Survey, id: EnclosureId) -> Text {
   words_width = max(Font.title.width(enclosure.name), Font.detail.width(subtitle))
   width = max(
     left.width + tray.least_width(routed) + right.width,
-    max(words_width, 2 * key_column_width) + 2 * margin,
+    max(words_width, key_width) + 2 * margin,
   )
   right.edge = width
   frame = Frame { left: left.width, right: width - right.width, top, tray: routed, ports }
@@ -72,7 +73,7 @@ fn key_to_labels(x: Int, first_y: Int) -> Html {
     (:serves([]), "bold", "the apartments that it serves"),
     (:dark([]), "dark", "doesn't reach the incoming line"),
     (:cut_off([]), "cut off", "a break keeps it from these apartments"),
-    (:unused, "unused", "spliced, but leads to no apartment"),
+    (:unused, "unused", "it or its splitter is spliced, but leads to no apartment"),
     (:spare, "spare", "spliced at neither end"),
   ]
   var lines = List<Html>()

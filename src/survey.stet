@@ -12,7 +12,7 @@ pub type Use =
   | dark(List<ApartmentId>)     // It leads to these apartments, but not to the incoming line.
   | broken(List<ApartmentId>)   // These apartments' traces stop at it.
   | cut_off(List<ApartmentId>)  // It would be unused, but leads to these apartments past a break.
-  | unused                      // It's spliced, but leads to no apartment.
+  | unused                      // It or its splitter is spliced, but leads to no apartment.
   | spare
 
 pub type Survey {
@@ -141,9 +141,8 @@ pub fn Survey.use_of(self, end: End) -> Use {
   in_the_dark = @apartments_through(end.fiber, with_line: false)
   if @net.broken.has(end.fiber) { return :broken(in_the_dark) }
 
-  // An unspliced fiber into an apartment is a spare. A splitter's input isn't, if someone needs it.
-  is_needed_input = end.fiber.group is :input(_) and not in_the_dark.is_empty()
-  if not is_spliced(@net, end) and not is_needed_input { return :spare }
+  // An unspliced fiber into an apartment is a spare too, though a trace starts from it.
+  if not is_spliced(@net, end) { return :spare }
   if not in_the_dark.is_empty() { return :dark(in_the_dark) }
 
   waiting = @apartments_past_breaks(end.fiber)
@@ -244,9 +243,12 @@ fn Survey.apartments_past_breaks(self, fiber: Fiber) -> List<ApartmentId> {
   apartments
 }
 
-// Whether the fiber has a splice at either of its ends.
+// Whether the fiber has a splice at either end. An input's far ends are its splitter's outputs.
 fn is_spliced(net: Network, end: End) -> Bool {
-  if net.splices.mates.has(end) { return true }
-  :tube(id, _) = end.fiber.group else return false
-  net.splices.mates.has(End { ..end, place: net.cables[id].far_end(end.place) })
+  mates = net.splices.mates
+  mates.has(end) or match end.fiber.group {
+    :tube(id, _) => mates.has(End { ..end, place: net.cables[id].far_end(end.place) })
+    :input(id) => net.fibers(:splitter(id)).any(fiber => mates.has(End { ..end, fiber }))
+    :outputs(_) => false
+  }
 }
