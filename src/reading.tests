@@ -53,6 +53,47 @@ pub fn Reading.new(picture: Str) -> Reading {
   reading
 }
 
+// `look` is the sample's style or shape, and `sample` is its words, if it has any.
+pub data KeyLine { look: Text, sample: Text = "", meaning: Text }
+
+data KeyItem { at: Point, look: Text, text: Text = "" }
+
+// The key is all that's below the three lines of the title, apart from the columns and the routes.
+// Each sample is explained by the next words to its right.
+pub fn key_of(picture: Str) -> List<KeyLine> {
+  drawn = outside_groups(picture)
+  var items = drawn.dots.map(dot => KeyItem { at: dot.center, look: "{dot.color} dot" })
+  for stroke in drawn.strokes.filter(each => each.color != "white") {
+    items.push(KeyItem { at: stroke.start, look: stroke.look() })
+  }
+
+  for words in drawn.words[3..] {
+    items.push(KeyItem {
+      at: Point { x: words.x, y: words.y },
+      look: words.style,
+      text: words.text,
+    })
+  }
+
+  page = page_size(picture)
+  var key = List<KeyLine>()
+  while items.map(item => item.at.y).min() is some(top) {
+    line = items.filter(item => item.at.y < top + 11).sorted_by(item => item.at.x)
+    items.retain(item => item.at.y >= top + 11)
+    for at, item in line {
+      expect item.at.x + width_of(item.text) < (line.get(at + 1)?.at.x else page.x)
+      expect item.at.y < page.y
+    }
+
+    for pair in line.chunks(2) {
+      expect pair.size == 2 and pair[1].look == "faint ink"
+      key.push(KeyLine { look: pair[0].look, sample: pair[0].text, meaning: pair[1].text })
+    }
+  }
+
+  key
+}
+
 const left_to_right_mark: Char = '\u{200e}'
 
 // By Unicode's bidirectional algorithm, Hebrew or Arabic takes the numbers and punctuation after it
@@ -101,6 +142,12 @@ const fiber_width = "3"
 const band_width = "10"
 const tube_width = "16"
 
+fn Stroke.look(self) -> Text {
+  diagonals = [Point { x: 10, y: 10 }, Point { x: 0, y: -10 }, Point { x: -10, y: 10 }]
+  if @width == cross_width and @points[1..] == diagonals { return "{@color} cross" }
+  if @width == band_width and @start != @end { "{@color} band" } else { "{@color} line" }
+}
+
 fn read_part(group: Drawn) -> Part {
   tubes = group.strokes_of(tube_width).map(stroke => {
     tag = only(group.words.filter(words => (words.y - stroke.end.y).abs() < 8))
@@ -130,6 +177,7 @@ fn Part.add_row(edit self, group: Drawn, fan: [Stroke]) {
   expect group.words.all(words => above < words.y < line.end.y)
   check_words_fit(group.words, line)
   expect group.dots.all(dot => dot == Dot { center: line.end, color: "white" })
+  expect group.strokes_of(cross_width).all(stroke => stroke.look() == "red ink cross")
 
   tag = group.words[0].text
   number = tag.trim_prefix("out ").cut(' ').0
@@ -150,10 +198,13 @@ fn Part.add_row(edit self, group: Drawn, fan: [Stroke]) {
   })
 }
 
-// The tag comes first along the line, and the label ends before the tray. A letter is 0.6 em wide.
+// A letter is 0.6 em wide.
+fn width_of(text: Str) -> Int { text.char_count() * 11 * 6 / 10 }
+
+// The tag comes first along the line, and the label ends before the tray.
 fn check_words_fit(words: [Words], line: Stroke) {
   starts = words.map(each => (each.x - line.start.x).abs())
-  ends = List.filled_by(words.size, at => starts[at] + words[at].text.char_count() * 11 * 6 / 10)
+  ends = List.filled_by(words.size, at => starts[at] + width_of(words[at].text))
   expect starts[1..].all(start => start > ends[0])
   expect ends.all(end => end < (line.end.x - line.start.x).abs())
 }
@@ -178,6 +229,7 @@ fn strands_across(route: Drawn) -> List<Stroke> {
   }
 
   band = only(route.strokes_of(band_width))
+  expect band.look() == "steel blue band"
   these = strands.filter(strand => strand.end == band.start)
   those = strands.filter(strand => strand.end == band.end)
   expect 2 * these.size == strands.size
@@ -272,6 +324,23 @@ fn groups_in(picture: Str) -> List<Drawn> {
   groups
 }
 
+fn outside_groups(picture: Str) -> Drawn {
+  var drawn = Drawn { class: "" }, depth = 0
+  for token in html.tokens(picture) {
+    match token {
+      :start(tag) if tag.name == "g" => depth += 1
+      :end("g") => depth -= 1
+      :start(tag) if depth == 0 => drawn.add(tag)
+      :text(text) if depth == 0 and not text.is_blank() => {
+        if edit drawn.words.last() is some(words) { words.text += text }
+      }
+      else => {}
+    }
+  }
+
+  drawn
+}
+
 fn Drawn.add(edit self, tag: html.Tag) {
   if tag.name == "circle" {
     center = Point { x: number_in(tag, "cx"), y: number_in(tag, "cy") }
@@ -316,6 +385,8 @@ fn stroke_of(tag: html.Tag) -> Stroke? {
   [before, last] = numbers.last_items(2) else panic("a path has two ends")
   end = if path.contains("H") {
     Point { x: last, y: start.y }
+  } else if path.contains("h") {
+    Point { x: start.x + last, y: start.y }
   } else {
     Point { x: before, y: last }
   }
@@ -326,7 +397,7 @@ fn stroke_of(tag: html.Tag) -> Stroke? {
   Stroke { start, end, points, width, color: color_name(try tag.get("stroke")) }
 }
 
-const separators = ascii_set("MLHVQClmv ")
+const separators = ascii_set("MLHVQChlmv ")
 
 // What a person would call each color. It's kept apart from the program's table, to check that.
 table color_name(hex: Str) -> Str {
@@ -347,5 +418,6 @@ table color_name(hex: Str) -> Str {
   "#69727e" => "faint ink"
   "#1a7f4b" => "green ink"
   "#b3261e" => "red ink"
+  "#4d6480" => "steel blue"
   else      => "some other color"
 }

@@ -1,6 +1,6 @@
 import ./helpers { box_with, first_enclosure, network_of }
 import ./network { Network }
-import ./reading
+import ./reading { KeyLine }
 
 fn drawn(net: Network) -> Text { draw(Survey(net), first_enclosure(net)) }
 
@@ -35,6 +35,29 @@ test "the key has a solid dot for a splice, and a hollow one for a loose end" {
       and lines[at - 1].starts_with("<circle")
       and lines[at - 1].contains("fill=\"{fill}\"")
   }
+}
+
+test "each line of the key has the right sample and meaning" {
+  net = each(network_of("enclosure x"), box_with("splice street.1.1-2 to a.1.1-2"))
+  expect reading.key_of(drawn(net)) == [
+    KeyLine { look: "ink dot", meaning: "splice" },
+    KeyLine { look: "bold ink", sample: "bold", meaning: "the apartments that it serves" },
+    KeyLine { look: "steel blue band", meaning: "band of splices in matching order" },
+    KeyLine { look: "bold red ink", sample: "dark", meaning: "doesn't reach the incoming line" },
+    KeyLine { look: "white dot", meaning: "loose end" },
+    KeyLine {
+      look: "red ink",
+      sample: "cut off",
+      meaning: "a break keeps it from these apartments",
+    },
+    KeyLine { look: "red ink cross", meaning: "broken somewhere along the cable" },
+    KeyLine {
+      look: "faint ink",
+      sample: "unused",
+      meaning: "it or its splitter is spliced, but leads to no apartment",
+    },
+    KeyLine { look: "italic green ink", sample: "spare", meaning: "spliced at neither end" },
+  ]
 }
 
 test "a cable's heading follows the light, and not the way that it was listed" {
