@@ -110,6 +110,8 @@ tubes of up to 26 fibers, in standard colors or their own. It covers:
 - The words and style of each label and the words of each heading. That includes telling dark fibers
   from unused and cut-off ones, just who is named after "dark, to", "broken, to" and "cut off from",
   and naming nobody twice.
+- That the key has a line for each fiber's marking, and that what it says is true of that fiber.
+  Another test checks the sample and the meaning on every line of the key.
 - That every splice is drawn once, between its two fibers, in the longest band that it can be in.
 - That routes never run along each other, that cables don't overlap, and that no cable has most of
   its splices turning back, leaving aside those to a splitter's input or to itself.

@@ -77,6 +77,8 @@ pub fn Building.mate(self, place: Str, fiber: Str) -> Text? {
   none
 }
 
+pub fn Building.mended(self) -> Building { Building { ..self, broken: [] } }
+
 pub fn Building.is_spliced(self, fiber: Str) -> Bool {
   @enclosures.any(place => @mate(place, fiber) is not none)
 }

@@ -3,7 +3,7 @@ import ./buildings { Repair }
 import ./listing
 import ./model { Beam, Building, Exit }
 import ./network { EnclosureId }
-import ./reading { Part, Reading }
+import ./reading { KeyLine, Part, Reading, Row }
 import ./report
 import ./sheet
 import ./survey { Survey }
@@ -107,9 +107,12 @@ fn label_today(building: Building, beams: [Beam], fiber: Str) -> (Text, Text) {
   if is_spliced { ("unused", "faint ink") } else { ("spare", "italic green ink") }
 }
 
-fn expected_labels(building: Building, beams: [Beam]) -> Map<Text, (Text, Text)> {
-  mended = Building { ..building, broken: [] }
-  mended_beams = mended.beams()
+fn expected_labels(
+  building: Building,
+  beams: [Beam],
+  mended_beams: [Beam],
+) -> Map<Text, (Text, Text)> {
+  mended = building.mended()
   Map.of(building.pieces.flat_map(piece => piece.fibers()), fiber => {
     today = label_today(building, beams, fiber)
     (later, _) = label_today(mended, mended_beams, fiber)
@@ -121,6 +124,44 @@ fn expected_labels(building: Building, beams: [Beam]) -> Map<Text, (Text, Text)>
 fn check_labels(building: Building, labels: Map<Text, (Text, Text)>, place: Str, shown: Reading) {
   expect shown.rows().map(row => row.fiber).sorted() == building.fibers_in(place).sorted()
   for row in shown.rows() { expect (row.label, row.label_style) == labels[row.fiber] }
+}
+
+// A reader looks a broken fiber up by its cross, and any other by its label's style and words.
+fn explains(line: KeyLine, row: Row) -> Bool {
+  if row.is_crossed_out { return line.look == "red ink cross" }
+  line.look == row.label_style and (line.sample == "bold" or row.label.starts_with(line.sample))
+}
+
+// Each fiber has one line in the key, and what that says is true of it.
+fn check_key(
+  building: Building,
+  beams: [Beam],
+  mended_beams: [Beam],
+  shown: Reading,
+  key: [KeyLine],
+) {
+  light = Beam { exits: building.lit_exits().keys(), is_lit: true }
+  for row in shown.rows() {
+    meanings = key.filter(line => explains(line, row)).map(line => line.meaning)
+    now = beams.filter(beam => beam.passes(row.fiber))
+    later = mended_beams.filter(beam => beam.passes(row.fiber))
+    piece = building.piece_of(row.fiber)
+    is_true = match meanings {
+      ["the apartments that it serves"] =>
+        row.label == apartments_reached_by(building, now.filter(beam => beam.is_lit))
+      ["doesn't reach the incoming line"] => not light.passes(row.fiber)
+      ["a break keeps it from these apartments"] =>
+        now.is_empty() and row.label == "cut off from {apartments_reached_by(building, later)}"
+      ["it or its splitter is spliced, but leads to no apartment"] => later.is_empty()
+        and piece.fibers()
+          .any(fiber => (fiber == row.fiber or piece.is_splitter()) and building.is_spliced(fiber))
+      ["spliced at neither end"] => not building.is_spliced(row.fiber)
+      ["broken somewhere along the cable"] => building.broken.has(row.fiber)
+      else => false
+    }
+
+    expect (row.label, meanings, is_true) is (_, _, true)
+  }
 }
 
 fn place_name(place: Str) -> Text {
@@ -194,7 +235,8 @@ fn check_report(building: Building, beams: [Beam], printed: Str) {
 // Returns all that was shown, so that a test can tell what it has tried.
 fn check(building: Building) -> Text {
   beams = building.beams()
-  labels = expected_labels(building, beams)
+  mended_beams = building.mended().beams()
+  labels = expected_labels(building, beams, mended_beams)
   survey = Survey(listing.parse(building.listing()))
   expect survey.net.enclosures.map(enclosure => enclosure.name) == building.enclosures
   var output = report.describe(survey)
@@ -212,6 +254,7 @@ fn check(building: Building) -> Text {
     check_splices(building, enclosure.name, shown)
     check_sides(building, enclosure.name, shown)
     check_labels(building, labels, enclosure.name, shown)
+    check_key(building, beams, mended_beams, shown, reading.key_of(picture))
   }
 
   output
