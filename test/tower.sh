@@ -31,3 +31,11 @@ grep -q '144-32<' sheets/floor-1.svg
 test "$(grep '^144-32 ' report | grep -o ' < riser-[0-9]*\.12\.12' | wc -l)" -eq 144
 named=$(grep -E '>[0-9]+-[0-9]+[,<]' sheets/floor-1.svg | grep -oE '[0-9]+-[0-9]+' | sort -u | wc -l)
 test "$named" -eq 4608
+
+# With every drop broken, the lowest sheet still names every apartment, now as cut off.
+awk '{ print } $0 == "tube white 2" { print "broken white.1" }' tower.txt > broken.txt
+"$PROGRAM" broken.txt -o sheets > report
+test "$(tail -n 1 report)" = '0 of 4,608 apartments served'
+grep -q '>cut off from 144-1, ' sheets/floor-1.svg
+named=$(grep -E '>(cut off from )?[0-9]+-[0-9]+[,<]' sheets/floor-1.svg | grep -oE '[0-9]+-[0-9]+' | sort -u | wc -l)
+test "$named" -eq 4608
