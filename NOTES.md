@@ -1,7 +1,12 @@
 # Notes
 
 ## Open questions about the spec
-None.
+- Does a splitter in a repair's kept part make it "a path through a splitter"? It's taken to, since
+  the kept part is on the new path. So a dark splitter gets a street fiber, and not a lit splitter's
+  output, if that takes less work or is first in a tie.
+- Is an apartment "served" in the middle of a repair? It's taken to be only if it was when that repair
+  began. Steps start at the line, so one may send light down a taken fiber's old splice to an unserved
+  apartment, until a later step of the same repair cuts it.
 
 ## Rules that must always hold
 1. No fiber end is spliced twice.
@@ -15,6 +20,10 @@ None.
 7. Each fiber and tube is shown in its own color, and with that color's name.
 8. A fiber that would serve an apartment once every break was mended never reads "unused" or "spare".
 9. No file is changed or removed but the sheets of the listed enclosures.
+10. Carried out in order, a plan cuts only splices that are there, never splices an end twice, and
+    newly serves just the apartments that it says.
+11. No step of a plan interrupts an apartment that's served.
+12. An apartment that would be served once every break was mended still would be after the plan.
 
 ## Other rules
 - The first mistake that's found in a listing is reported with its line, and nothing is saved. An
@@ -54,3 +63,12 @@ None.
   input, or within one cable, don't count toward that.
 - A band has at least two splices, and stays within one tube, or one splitter's outputs, at each end.
   The numbers at its ends may differ, as in 5-8 to 1-4. Outputs fold into bands as fibers do.
+- A repair's "new path will lead there too" only if its kept part does. The other outputs of the lit
+  splitter that it ends at don't count.
+- A repair doesn't take a fiber that feeds the splitter whose output it takes, even if that fiber serves
+  nobody, since the splitter would go dark.
+- Where splices go round in a circle, a kept part passes each splitter once. It doesn't lead to an
+  apartment by the fibers that only bring it back to itself.
+- The limit on splitting covers every path that a repair lights, even a second one to an apartment
+  that's served. It doesn't cover those that were lit already, or that a break keeps dark.
+- In choosing a repair, the "lower tube" is the one that's listed first in its cable.
