@@ -81,7 +81,8 @@ pub fn key_of(picture: Str) -> List<KeyLine> {
     line = items.filter(item => item.at.y < top + 11).sorted_by(item => item.at.x)
     items.retain(item => item.at.y >= top + 11)
     for at, item in line {
-      expect item.at.x + width_of(item.text) < (line.get(at + 1)?.at.x else page.x)
+      // A gap of one space would make a sample read as the first words of its meaning.
+      expect item.at.x + width_of("{item.text}   ") < (line.get(at + 1)?.at.x else page.x)
       expect item.at.y < page.y
     }
 

@@ -13,7 +13,9 @@ import ./tray { Frame }
 const margin = 24
 const top = 108
 const key_width = 760
-const key_column_width = 330
+const key_column_width = 312
+const key_mark_width = 54
+const key_label_width = 72
 const key_line_height = 20
 
 pub fn draw(survey: Survey, id: EnclosureId) -> Text {
@@ -60,11 +62,12 @@ fn tally(folded: [Band]) -> Text {
 
 fn key_to_marks(x: Int, first_y: Int) -> Html {
   y = List.filled_by(4, line => first_y + line * key_line_height)
+  meaning_x = x + key_mark_width
   Html.join([
-    key_line(x, y[0], svg.dot(x + 20, y[0], svg.ink), "splice"),
-    key_line(x, y[1], tray.band("M{x} {y[1]}h40"), "band of splices in matching order"),
-    key_line(x, y[2], svg.dot(x + 20, y[2], svg.paper), "loose end"),
-    key_line(x, y[3], columns.break_mark(x + 20, y[3]), "broken somewhere along the cable"),
+    key_line(meaning_x, y[0], svg.dot(x + 20, y[0], svg.ink), "splice"),
+    key_line(meaning_x, y[1], tray.band("M{x} {y[1]}h40"), "band of splices in matching order"),
+    key_line(meaning_x, y[2], svg.dot(x + 20, y[2], svg.paper), "loose end"),
+    key_line(meaning_x, y[3], columns.break_mark(x + 20, y[3]), "broken somewhere along the cable"),
   ])
 }
 
@@ -80,12 +83,12 @@ fn key_to_labels(x: Int, first_y: Int) -> Html {
   for at, (use, sample, meaning) in entries {
     y = first_y + at * key_line_height
     (font, fill) = columns.label_style(use)
-    lines.push(key_line(x, y, svg.text(x, y + 4, sample, font, fill), meaning))
+    lines.push(key_line(x + key_label_width, y, svg.text(x, y + 4, sample, font, fill), meaning))
   }
 
   Html.join(lines)
 }
 
-fn key_line(x: Int, y: Int, sample: Html, meaning: Str) -> Html {
-  Html.join([sample, svg.text(x + 54, y + 4, meaning, :small, svg.faint_ink)])
+fn key_line(meaning_x: Int, y: Int, sample: Html, meaning: Str) -> Html {
+  Html.join([sample, svg.text(meaning_x, y + 4, meaning, :small, svg.faint_ink)])
 }
