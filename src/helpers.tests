@@ -1,6 +1,7 @@
 import ./listing
 import ./network { EnclosureId, End, Network, Place }
 import ./references { fiber_name }
+import ./wiring { TipId, Wiring }
 
 // Reads a listing whose lines may be separated by semicolons.
 pub fn network_of(lines: Str) -> Network { listing.parse(lines.replace(";", "\n")) }
@@ -23,6 +24,19 @@ pub fn end_named(net: Network, name: Str) -> End {
   fibers = net.enclosures[0].parts.flat_map(part => net.fibers(part))
   fiber = fibers.first_where(each => fiber_name(net, each) == name) else panic("no such fiber")
   End { fiber, place: :enclosure(first_enclosure(net)) }
+}
+
+pub fn tip_named(net: Network, wiring: Wiring, name: Str) -> TipId {
+  end = end_named(net, name)
+  for id: TipId, _ in wiring.tips {
+    if wiring.end(id) == end { return id }
+  }
+
+  panic("every end has a tip")
+}
+
+pub fn tip_names(net: Network, wiring: Wiring, tips: [TipId]) -> Text {
+  tips.map(tip => fiber_name(net, wiring.end(tip).fiber)).join(" ")
 }
 
 // A run of splices between two of the 25 fiber ends in `box`.
