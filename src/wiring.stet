@@ -100,6 +100,11 @@ fn Wiring.add_fiber(edit self, fiber: Fiber) -> FiberId {
 
 pub fn Wiring.end(self, tip: TipId) -> End { End { fiber: @fibers[tip.fiber], place: tip.place } }
 
+pub fn Wiring.enclosure_of(self, tip: TipId) -> EnclosureId {
+  :enclosure(id) = tip.place else panic("splices are only made in enclosures")
+  id
+}
+
 // Where the light goes in that comes out at this tip.
 pub fn Wiring.entry(self, outlet: TipId) -> TipId {
   match outlet.kind {
