@@ -27,7 +27,7 @@ type Prices {
   unsettled: Heap<Offer> = Heap(),
 }
 
-// The route's path goes from the apartment to one of the sources, which have to be takeable.
+// The route's path goes from the apartment to one of the sources that are takeable.
 pub fn cheapest(wiring: Wiring, stub: Stub, takeable: Takeable, sources: [TipId]) -> Route? {
   prices = Prices(wiring, takeable, sources)
   var best: Route? = none

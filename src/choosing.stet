@@ -1,0 +1,101 @@
+// Chooses the next repair, by the preferences that README.md lists.
+import big { Nat }
+import ./network { ApartmentId, EnclosureId }
+import ./search { Route }
+import ./stock { Stock, Takeable }
+import ./stubs { Stub }
+import ./wiring { Inlet, TipId, Wiring }
+
+// The path goes from an apartment to the incoming line, or to an output of a lit splitter.
+pub data Choice { serves: List<ApartmentId>, path: List<TipId> }
+
+// How repairs for the same apartment compare, if they serve as many.
+data Candidate { has_no_splitter: Bool, route: Route, serves: List<ApartmentId> }
+
+Candidate is Ordered
+
+pub fn next_repair(wiring: Wiring, stock: Stock, max_split: Nat) -> Choice? {
+  for rivals in stubs.in_order(wiring, stock).chunks_by(stub => stub.rank()) {
+    best = rivals.filter_map(stub => best_for(wiring, stock, stub, max_split)).min() else continue
+    return Choice { serves: best.serves, path: best.route.path }
+  }
+
+  none
+}
+
+fn best_for(wiring: Wiring, stock: Stock, stub: Stub, max_split: Nat) -> Candidate? {
+  split = stub.split(wiring)
+  if split.compare(max_split) > 0 { return none }
+  takeable = stock.takeable(wiring, stub.root(wiring))
+  sources = sources_in_reach(wiring, stock, stub, takeable).filter(inlet => {
+    :splitter(input) = inlet.origin else return true
+    stock.splits[input].mul(split).compare(max_split) <= 0
+  })
+
+  // Unless the kept part has a splitter, the street is the last resort.
+  has_splitter = stub.has_splitter(wiring)
+  preferred = sources.filter(inlet => has_splitter or inlet.origin != :line)
+  if cheapest_route(wiring, stub, takeable, preferred) is some(route) {
+    return Candidate { has_no_splitter: false, route, serves: stub.serves }
+  }
+
+  street = sources.filter(inlet => not has_splitter and inlet.origin == :line)
+  route = try cheapest_route(wiring, stub, takeable, street)
+  Candidate { has_no_splitter: true, route, serves: stub.serves }
+}
+
+// The street's cables and the lit splitters that takeable fibers lead to. This is much quicker than
+// a search, which matters because a stub that has no repair is tried again after each one that's
+// made.
+fn sources_in_reach(wiring: Wiring, stock: Stock, stub: Stub, takeable: Takeable) -> List<Inlet> {
+  var sources = List<Inlet>(), waiting = List<EnclosureId>()
+  var is_seen = SideTable<EnclosureId, Bool>.filled(wiring.inlets.items, false)
+  for path in stub.paths {
+    for tip in path[stub.shortest - 1..] { waiting.push(wiring.enclosure_of(wiring.entry(tip))) }
+  }
+
+  while waiting.pop() is some(here) {
+    if replace(edit is_seen[here], true) { continue }
+    for inlet in wiring.inlets[here] {
+      if inlet.origin is :enclosure(next) and is_seen[next] { continue }
+      if not inlet.tips.any(tip => takeable[tip.fiber]) { continue }
+      match inlet.origin {
+        :enclosure(next) => waiting.push(next)
+        :splitter(input) => if stock.splits.has(input) { sources.push(inlet) }
+        :line => sources.push(inlet)
+      }
+    }
+  }
+
+  sources
+}
+
+// A lit splitter that serves nobody has a feed that may be taken, but not by a route that ends at
+// that splitter, which would go dark. When the search does that, the splitter is tried apart from
+// the rest.
+fn cheapest_route(
+  wiring: Wiring,
+  stub: Stub,
+  takeable: Takeable,
+  take sources: List<Inlet>,
+) -> Route? {
+  var best: Route? = none
+  while not sources.is_empty() {
+    route =
+      search.cheapest(wiring, stub, takeable, sources.flat_map(inlet => inlet.tips)) else break
+    source = route.path[route.path.size - 1]
+    feed = wiring.trace_back(source)[1..].map(tip => tip.fiber)
+    if not route.path.any(tip => feed.has(tip.fiber)) { return search.better(best, route) }
+
+    splitter = sources.remove(
+      sources.find_where(inlet => inlet.tips.has(source)) else panic("a route ends at a source")
+    )
+    var without_feed = copy takeable
+    for fiber in feed { without_feed[fiber] = false }
+    if search.cheapest(wiring, stub, without_feed, splitter.tips) is some(other) {
+      best = search.better(best, other)
+    }
+  }
+
+  best
+}

@@ -1,0 +1,79 @@
+import ./helpers { network_of, tip_names }
+
+fn chosen(lines: Str, max_split: u64 = 64) -> Text {
+  net = network_of(lines)
+  wiring = Wiring(net)
+  choice = next_repair(wiring, Stock(wiring), Nat.from_u64(max_split)) else return "none"
+  names = choice.serves.map(id => net.apartments[id].name).join("")
+  "{names}: {tip_names(net, wiring, choice.path)}"
+}
+
+const attic = """
+  cable street from incoming to hall; tube blue 2
+  cable up from hall to attic; tube red 2
+  cable a from attic to apartment A; tube white 1
+  cable b from attic to apartment B; tube white 1
+  cable c from attic to apartment C; tube white 1
+  """
+
+test "serves the most apartments, or else the first, however much work that is" {
+  building = "{attic}; enclosure hall; splice street.1.1 to up.1.1; enclosure attic; splitter T 1:2"
+  expect chosen("{building}; splice T.1 to c.1.1; splice T.2 to b.1.1")
+    == "BC: b.white.1 T.2 up.red.1 street.blue.1"
+  expect chosen("{building}; splice T.1 to c.1.1; splice up.1.2 to b.1.1")
+    == "A: a.white.1 up.red.1 street.blue.1"
+}
+
+const lit_hall = "enclosure hall; splitter S 1:16; splice street.1.1 to S.in"
+
+test "makes more splices to go through a splitter" {
+  expect chosen("{attic}; {lit_hall}; splice street.1.2 to up.1.1; enclosure attic")
+    == "A: a.white.1 up.red.2 S.1"
+}
+
+test "a splitter in the kept part is one that the path goes through" {
+  expect chosen("""
+    {attic}; {lit_hall}; splice street.1.2 to up.1.1
+    enclosure attic; splitter T 1:2; splice T.1 to a.1.1
+    """)
+    == "A: a.white.1 T.1 up.red.1 street.blue.2"
+}
+
+test "a path may be split just as many ways as the limit" {
+  building = """
+    {attic}; {lit_hall}; splice S.1 to up.1.1
+    enclosure attic; splitter T 1:4; splice T.1 to b.1.1; splice T.2 to c.1.1
+    """
+  expect chosen(building, 64) == "BC: b.white.1 T.1 up.red.1 S.1"
+  expect chosen(building, each(63, 4)) == "BC: b.white.1 T.1 up.red.2 street.blue.2"
+  expect chosen(building, 3) == "A: a.white.1 up.red.2 street.blue.2"
+}
+
+test "doesn't take the fiber that lights the splitter it ends at" {
+  (fibers, expected) = each((1, "A: a.white.1 street.blue.1"), (2, "A: a.white.1 up.red.2 S.1"))
+  expect chosen("""
+    cable street from incoming to hall; tube blue 1
+    cable up from hall to attic; tube red {fibers}
+    cable a from hall to apartment A; tube white 1
+    enclosure hall; splice street.1.1 to up.1.1
+    enclosure attic; splitter S 1:2; splice up.1.1 to S.in
+    """)
+    == expected
+}
+
+test "may take the fiber that lights another splitter, if that serves nobody" {
+  expect chosen("""
+    cable street from incoming to hall; tube blue 1
+    cable roof from incoming to attic; tube blue 1
+    cable up from hall to attic; tube red 1
+    cable a from hall to apartment A; tube white 1
+    enclosure hall; splice street.1.1 to up.1.1
+    enclosure attic; splitter S 1:2; splitter T 1:2; splice up.1.1 to S.in; splice roof.1.1 to T.in
+    """)
+    == "A: a.white.1 up.red.1 T.1"
+}
+
+test "a splitter that's dark is no source" {
+  expect chosen("cable a from hall to apartment A; tube white 1; enclosure hall; splitter S 1:2")
+    == "none"
+}
