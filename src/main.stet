@@ -1,9 +1,11 @@
+import big { Nat }
 import cli
 import io
 import system
 import unicode
 import ./listing
 import ./network { Enclosure, EnclosureId }
+import ./planning
 import ./report
 import ./sections { Mistake }
 import ./sheet
@@ -13,10 +15,13 @@ import ./survey { Survey }
 claim never uses files except [files.read, io.make_folders, io.save]
 claim never uses io.save except [save_sheets]
 
+const default_max_split: u64 = 64
+
 // Draws a splice sheet for each enclosure, and traces each apartment to the incoming line.
 data Options {
   listing: cli.FileOrDash,  // the cables, splitters and splices
   out: cli.File,            // where to save each ENCLOSURE.svg
+  plan: Bool,               // also plan the splices that would serve the unserved apartments
 }
 
 Options is cli.Cli { listing as "LISTING", out as "-o --out FOLDER" }
@@ -27,6 +32,10 @@ fn run(options: Options) {
   save_sheets(survey, options.out.path(), origin)
   warn_of_leftovers(options.out.path(), survey.net.enclosures.map(sheet_name))
   io.with_stdout(add => add(report.describe(survey)))
+  if options.plan {
+    plan = planning.plan(survey.net, Nat.from_u64(default_max_split))
+    io.with_stdout(add => add("\n" + report.describe_plan(survey.net, plan)))
+  }
 }
 
 // Also returns the file that it came from, which standard input has too after `< file`.

@@ -1,12 +1,13 @@
-// The text that's printed: a line for each apartment, with its path or where that stops.
+// The text that's printed: a line for each apartment, with its path or where that stops, and
+// the plan.
 import unicode
 import ./network { ApartmentId, Network }
+import ./planning { Plan, Step }
 import ./references { fiber_name, place_name }
 import ./survey { Survey }
 import ./tracing { Trace }
 
 pub fn describe(survey: Survey) -> Text {
-  apartments = survey.net.apartments
   var rows = List<List<Text>>(), served = 0
   for id: ApartmentId, apartment in survey.net.apartments {
     is_served = survey.is_served(id)
@@ -15,8 +16,11 @@ pub fn describe(survey: Survey) -> Text {
     rows.push([apartment.name, if is_served { "served" } else { "NOT SERVED" }, path])
   }
 
-  total = apartments.size.with_noun("apartment", "apartments")
-  unicode.format_table(rows, [:left, :left, :left]) + "{served.with_commas()} of {total} served\n"
+  unicode.format_table(rows, [:left, :left, :left]) + "{out_of_all(survey.net, served)} served\n"
+}
+
+fn out_of_all(net: Network, count: Int) -> Text {
+  "{count.with_commas()} of {net.apartments.size.with_noun("apartment", "apartments")}"
 }
 
 // Returns the first trace that reaches the line, or else the one that gets furthest.
@@ -45,4 +49,29 @@ fn describe_trace(net: Network, found: Trace) -> Text {
     :backwards => "{path}, so that splitter is backwards"
     :circle => "{path}, and round in a circle"
   }
+}
+
+pub fn describe_plan(net: Network, plan: Plan) -> Text {
+  var text = ""
+  for at, repair in plan.repairs {
+    text += "Repair {at + 1} serves {names(net, repair.serves)}\n"
+    for step in repair.steps { text += "  {describe_step(net, step)}\n" }
+  }
+
+  if not plan.unserved.is_empty() { text += "No repair found for {names(net, plan.unserved)}\n" }
+  text + "{out_of_all(net, net.apartments.size - plan.unserved.size)} would be served\n"
+}
+
+fn names(net: Network, apartments: [ApartmentId]) -> Text {
+  apartments.map(id => net.apartments[id].name).join(", ")
+}
+
+fn describe_step(net: Network, step: Step) -> Text {
+  (verb, one, word, other) = match step {
+    :cut(end, mate) => ("cut", end, "from", mate)
+    :splice(outlet, entry) => ("splice", outlet, "to", entry)
+  }
+
+  (first, second) = (fiber_name(net, one.fiber), fiber_name(net, other.fiber))
+  "in {place_name(net, one.place)}: {verb} {first} {word} {second}"
 }

@@ -98,6 +98,20 @@ fn Wiring.add_fiber(edit self, fiber: Fiber) -> FiberId {
   FiberId.at(@fibers, @fibers.size - 1)
 }
 
+// Returns the tip that this one was spliced to, if any.
+pub fn Wiring.cut(edit self, tip: TipId) -> TipId? {
+  mate = try @tips[tip].mate.take()
+  @tips[mate].mate = none
+  mate
+}
+
+pub fn Wiring.join(edit self, a: TipId, b: TipId) {
+  require @tips[a].mate is none and @tips[b].mate is none
+
+  @tips[a].mate = b
+  @tips[b].mate = a
+}
+
 pub fn Wiring.end(self, tip: TipId) -> End { End { fiber: @fibers[tip.fiber], place: tip.place } }
 
 pub fn Wiring.enclosure_of(self, tip: TipId) -> EnclosureId {

@@ -1,0 +1,37 @@
+// Plans the cuts and splices that would serve the unserved apartments, a repair at a time.
+import big { Nat }
+import ./choosing
+import ./network { ApartmentId, End, Network }
+import ./stock { Stock }
+import ./wiring { TipId, Wiring }
+
+pub type Step = cut(End, End) | splice(End, End)
+pub data Repair { serves: List<ApartmentId>, steps: List<Step> }
+pub data Plan { repairs: List<Repair>, unserved: List<ApartmentId> }
+
+pub fn plan(net: Network, max_split: Nat) -> Plan {
+  var wiring = Wiring(net), repairs = List<Repair>()
+  loop {
+    stock = Stock(wiring)
+    choice = choosing.next_repair(wiring, stock, max_split)
+      else return Plan { repairs, unserved: stock.unserved.keys() }
+    repairs.push(Repair { serves: choice.serves, steps: lay_path(edit wiring, choice.path) })
+  }
+}
+
+// The path starts at the apartment, but the steps start at the line.
+fn lay_path(edit wiring: Wiring, path: [TipId]) -> List<Step> {
+  var steps = List<Step>()
+  for at in reverse 1..path.size {
+    (outlet, entry) = (path[at], wiring.entry(path[at - 1]))
+    if wiring.tips[outlet].mate == entry { continue }
+    for tip in [outlet, entry] {
+      if wiring.cut(tip) is some(mate) { steps.push(:cut(wiring.end(tip), wiring.end(mate))) }
+    }
+
+    wiring.join(outlet, entry)
+    steps.push(:splice(wiring.end(outlet), wiring.end(entry)))
+  }
+
+  steps
+}
