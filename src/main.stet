@@ -22,9 +22,27 @@ data Options {
   listing: cli.FileOrDash,  // the cables, splitters and splices
   out: cli.File,            // where to save each ENCLOSURE.svg
   plan: Bool,               // also plan the splices that would serve the unserved apartments
+  max_split: SplitLimit?,   // the most ways that a plan may split the light, if not 64
+} where plan or max_split is none, "--max-split needs --plan"
+
+Options is cli.Cli {
+  listing as "LISTING", out as "-o --out FOLDER", max_split as "--max-split N"
 }
 
-Options is cli.Cli { listing as "LISTING", out as "-o --out FOLDER" }
+type SplitLimit { ways: Nat }
+
+SplitLimit is Shown {
+  fn text(self) -> Text { @ways.decimal() }
+}
+
+SplitLimit is FromText {
+  misfit = "must be a whole number from 1 up"
+
+  fn read(text: Str) -> SplitLimit? {
+    ways = try Nat.parse_decimal(text, system.no_limit)
+    if ways.is_zero() { none } else { SplitLimit { ways } }
+  }
+}
 
 fn run(options: Options) {
   (source, origin) = read_listing(options.listing.path())
@@ -33,7 +51,7 @@ fn run(options: Options) {
   warn_of_leftovers(options.out.path(), survey.net.enclosures.map(sheet_name))
   io.with_stdout(add => add(report.describe(survey)))
   if options.plan {
-    plan = planning.plan(survey.net, Nat.from_u64(default_max_split))
+    plan = planning.plan(survey.net, options.max_split?.ways else Nat.from_u64(default_max_split))
     io.with_stdout(add => add("\n" + report.describe_plan(survey.net, plan)))
   }
 }

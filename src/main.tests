@@ -489,13 +489,67 @@ test "a plan doesn't split the light more than 64 ways" with scenarios {
   })
 }
 
+test "--max-split sets another limit, however large" with scenarios {
+  with_tool(() => {
+    stdout = """
+      1A  NOT SERVED  drop-1A.white.1 < S2.1, whose splitter's input isn't spliced in landing
+      1B  NOT SERVED  drop-1B.white.1 < S2.2, whose splitter's input isn't spliced in landing
+      0 of 2 apartments served
+
+      Repair 1 serves 1A, 1B
+        in landing: splice riser.blue.1 to S2.in
+      2 of 2 apartments would be served
+
+      """
+    limit = each("128", "1000000000000000000000000000000")
+    expect run_on(two_splitters, "--plan --max-split {limit}") == CommandResult { stdout }
+    expect run_on(two_splitters, "--plan --max-split 127") == run_on(two_splitters, "--plan")
+  })
+}
+
+test "the limit is 64 unless it's set, and may be as low as 1" with scenarios {
+  with_tool(() => {
+    (outputs, options, is_served) =
+      each((64, "", true), (65, "", false), (2, "--max-split 1", false), (2, "--max-split 2", true))
+    lines = """
+      cable street from incoming to hall; tube blue 1
+      cable drop from hall to apartment 1A; tube white 1
+      enclosure hall; splitter S 1:{outputs}; splice S.1 to drop.1.1; splice street.1.1 to S.in
+      cable other from hall to apartment 1B; tube white 1
+      """
+    expect run_on(lines, "--plan {options}").stdout
+      .ends_with("\n{if is_served { 2 } else { 1 }} of 2 apartments would be served\n")
+  })
+}
+
+const one_served = """
+  cable street from incoming to hall; tube blue 2
+  cable drop from hall to apartment 1A; tube white 1
+  enclosure hall; splice street.blue.2 to drop.white.1
+  """
+
+test "a wrong limit, or one without --plan, saves nothing" with scenarios {
+  with_tool(() => {
+    (options, named) = each(
+      ("--max-split 32", "--plan"),
+      ("--max-split 64", "--plan"),
+      ("--plan --max-split", "--max-split"),
+      ("--plan --max-split=", "--max-split"),
+      ("--plan --max-split 0", "--max-split must be a whole number from 1 up"),
+      ("--plan --max-split -1", "--max-split must be a whole number from 1 up"),
+      ("--plan --max-split 1.5", "--max-split must be a whole number from 1 up"),
+      ("--plan --max-split many", "--max-split must be a whole number from 1 up"),
+    )
+    result = run_on(one_served, options)
+    expect result.exit_code == 2
+      and result.stdout == ""
+      and result.stderr.lines()[0].contains(named)
+    expect read_file("sheets/hall.svg") is none
+  })
+}
+
 test "a plan for a building that's all served is just the count" with scenarios {
   with_tool(() => {
-    lines = """
-      cable street from incoming to hall; tube blue 2
-      cable drop from hall to apartment 1A; tube white 1
-      enclosure hall; splice street.blue.2 to drop.white.1
-      """
     stdout = """
       1A  served  drop.white.1 < street.blue.2 < incoming line
       1 of 1 apartment served
@@ -503,7 +557,7 @@ test "a plan for a building that's all served is just the count" with scenarios 
       1 of 1 apartment would be served
 
       """
-    expect run_on(lines, "--plan") == CommandResult { stdout }
+    expect run_on(one_served, "--plan") == CommandResult { stdout }
   })
 }
 
