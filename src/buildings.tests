@@ -99,7 +99,7 @@ pub fn generated(seed: u64) -> Building {
     splice_any_run(edit building, edit rng, pick(edit rng, enclosures))
   }
 
-  lead_light_on(edit building, edit rng)
+  lead_light_on(edit building, edit rng, 40)
   for _ in 0..rng.below(12) {
     splice_any_run(edit building, edit rng, pick(edit rng, enclosures))
   }
@@ -166,9 +166,9 @@ fn splice_any_run(edit building: Building, edit rng: Rng, place: Str) {
 }
 
 // Splices lit ends onward, since few apartments would be served by chance.
-fn lead_light_on(edit building: Building, edit rng: Rng) {
+fn lead_light_on(edit building: Building, edit rng: Rng, step_limit: Int) {
   var lit = building.fibers_in("incoming").flat_map(fiber => building.shine_into(fiber, "incoming"))
-  for _ in 0..rng.below(40) {
+  for _ in 0..rng.below(step_limit) {
     lit.retain(exit => building.enclosures.has(exit.place))
     if lit.is_empty() { return }
     Exit { fiber, place } = lit.remove(rng.below(lit.size))
@@ -176,5 +176,92 @@ fn lead_light_on(edit building: Building, edit rng: Rng) {
     onward = if piece.is_splitter() { "{piece.name}.in" } else { pick(edit rng, piece.fibers()) }
     building.splice_if_free(place, fiber, onward)
     if building.mate(place, fiber) is some(mate) { lit += building.shine_into(mate, place) }
+  }
+}
+
+// A building with much to repair, and so few fibers between enclosures that every path can be
+// tried.
+pub fn cramped(seed: u64) -> Building {
+  var rng = random.new(seed)
+  enclosures = List.filled_by(rng.between(2, 4), at => "box-{at + 1}")
+  var routes = List<List<Text>>()
+  for _ in 0..rng.between(1, 2) { routes.push(["incoming", pick(edit rng, enclosures)]) }
+  for at in 1..enclosures.size {
+    routes.push([pick(edit rng, enclosures[..at]), enclosures[at]])
+  }
+
+  routes.push(rng.sample(enclosures + ["nowhere"], 2))
+  for _ in 0..rng.between(2, 8) {
+    routes.push([pick(edit rng, enclosures), "apartment {pick(edit rng, doors[..5])}"])
+  }
+
+  rng.shuffle(edit routes)
+  var building = Building { enclosures, pieces: [] }
+  for at, edit ends in routes {
+    rng.shuffle(edit ends)
+    sizes: List<Int> = match rng.below(if enclosures.size == 2 { 5 } else { 4 }) {
+      0 | 1 => [1]
+      2 => [2]
+      3 => [1, 1]
+      else => [2, 1]
+    }
+
+    tubes =
+      sizes.map(size => Tube { color: pick(edit rng, color_names), coats: color_code[..size] })
+    building.pieces.push(Piece { name: "c{at}", from: ends[0], to: ends[1], tubes })
+  }
+
+  for place in enclosures {
+    for n in 0..rng.below(3) {
+      outputs = rng.between(2, 3)
+      building.pieces.push(Piece { name: "S{n}-{place}", from: place, to: place, outputs })
+    }
+  }
+
+  lead_light_on(edit building, edit rng, 8)
+  if rng.chance(0.5) { fill_a_dark_splitter(edit building, edit rng) }
+  for _ in 0..rng.below(8) { lead_a_drop_back(edit building, edit rng) }
+  for _ in 0..rng.below(4) {
+    splice_any_run(edit building, edit rng, pick(edit rng, enclosures))
+  }
+
+  for _ in 0..rng.below(4) {
+    building.broken.push(pick(edit rng, pick(edit rng, building.pieces[..routes.size]).fibers()))
+  }
+
+  building
+}
+
+// Splices an output to each of some cables, so that one repair may serve several apartments.
+fn fill_a_dark_splitter(edit building: Building, edit rng: Rng) {
+  place = pick(edit rng, building.enclosures)
+  cables = building.pieces.filter(
+    piece => not piece.is_splitter()
+      and (piece.from == place or piece.to == place)
+      and rng.chance(0.7)
+  )
+  building.pieces.push(Piece { name: "dark", from: place, to: place, outputs: max(cables.size, 2) })
+  for at, cable in cables {
+    building.splice_if_free(place, "dark.{at + 1}", pick(edit rng, cable.fibers()))
+  }
+}
+
+// Splices a drop to a riser or a splitter, and that to another, as if toward the line.
+fn lead_a_drop_back(edit building: Building, edit rng: Rng) {
+  var place = "apartment {pick(edit rng, building.apartments())}"
+  var fiber = pick(edit rng, building.fibers_in(place))
+  for _ in 0..rng.between(1, 4) {
+    piece = building.piece_of(fiber)
+    place = piece.far_end(place)
+    if not building.enclosures.has(place) { return }
+    entry = if piece.is_splitter() { "{piece.name}.in" } else { fiber }
+    outlets = building.fibers_in(place).filter(
+      each => not each.ends_with(".in")
+        and building.enclosures.has(building.piece_of(each).far_end(place))
+    )
+    outputs = outlets.filter(each => building.piece_of(each).is_splitter())
+    choices = if outputs.is_empty() or rng.chance(0.6) { outlets } else { outputs }
+    building.splice_if_free(place, entry, pick(edit rng, choices))
+    fiber = building.mate(place, entry) else return
   }
 }

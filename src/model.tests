@@ -68,6 +68,10 @@ pub fn Building.splice_if_free(edit self, place: Str, one: Str, other: Str) {
   }
 }
 
+pub fn Building.cut(edit self, place: Str, fiber: Str) {
+  @splices.retain(((at, one, other)) => at != place or (one != fiber and other != fiber))
+}
+
 pub fn Building.mate(self, place: Str, fiber: Str) -> Text? {
   for (at, one, other) in @splices {
     if at == place and one == fiber { return other }
@@ -146,7 +150,7 @@ pub fn Building.beams(self) -> List<Beam> {
   beams
 }
 
-fn Building.shine_on(self, take so_far: List<Exit>) -> List<List<Exit>> {
+pub fn Building.shine_on(self, take so_far: List<Exit>) -> List<List<Exit>> {
   last = so_far[so_far.size - 1]
   if last.place.starts_with("apartment ") { return [so_far] }
   @shine_into(@mate(last.place, last.fiber) else return [], last.place)
@@ -165,6 +169,19 @@ pub fn Building.lit_exits(self) -> Set<Exit> {
   }
 
   lit
+}
+
+// The unbroken paths from the incoming line to an apartment.
+pub fn Building.lit_beams(self) -> List<Beam> {
+  @fibers_in("incoming")
+    .flat_map(fiber => @shine_into(fiber, "incoming"))
+    .flat_map(exit => @shine_on([exit]))
+    .map(exits => Beam { exits, is_lit: true })
+}
+
+pub fn Building.served(self) -> List<Text> {
+  lit = @lit_beams()
+  @apartments().filter(name => lit.any(beam => beam.ends_in(name)))
 }
 
 pub fn Building.shine_into(self, fiber: Str, place: Str) -> List<Exit> {
