@@ -51,7 +51,7 @@ fn run(options: Options) {
   warn_of_leftovers(options.out.path(), survey.net.enclosures.map(sheet_name))
   io.with_stdout(add => add(report.describe(survey)))
   if options.plan {
-    plan = planning.plan(survey.net, options.max_split?.ways else Nat.from_u64(default_max_split))
+    plan = planning.plan(survey, options.max_split?.ways else Nat.from_u64(default_max_split))
     io.with_stdout(add => add("\n" + report.describe_plan(survey.net, plan)))
   }
 }

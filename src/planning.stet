@@ -2,14 +2,24 @@
 import big { Nat }
 import ./choosing
 import ./network { ApartmentId, End, Network }
+import ./rehearsal
 import ./stock { Stock }
+import ./survey { Survey }
 import ./wiring { TipId, Wiring }
 
 pub type Step = cut(End, End) | splice(End, End)
 pub data Repair { serves: List<ApartmentId>, steps: List<Step> }
 pub data Plan { repairs: List<Repair>, unserved: List<ApartmentId> }
 
-pub fn plan(net: Network, max_split: Nat) -> Plan {
+pub fn plan(survey: Survey, max_split: Nat) -> Plan {
+  claim if succeeds { rehearsal.carry_out returned _ }
+
+  draft = choose_repairs(survey.net, max_split)
+  _ = rehearsal.carry_out(survey, draft) catch fault { panic("the plan is wrong: {fault.name}") }
+  draft
+}
+
+fn choose_repairs(net: Network, max_split: Nat) -> Plan {
   var wiring = Wiring(net), repairs = List<Repair>()
   loop {
     stock = Stock(wiring)

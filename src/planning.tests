@@ -8,7 +8,7 @@ type Limit = Int where 1 <= it <= 12
 
 fn printed_plan(building: Building, max_split: Int) -> Text {
   net = listing.parse(building.listing())
-  report.describe_plan(net, plan(net, Nat.from_u64(u64(max_split))))
+  report.describe_plan(net, plan(Survey(net), Nat.from_u64(u64(max_split))))
 }
 
 // Returns the plan, so that a test can tell what it has tried.

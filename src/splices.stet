@@ -26,6 +26,17 @@ pub fn Splices.join(edit self, a: End, b: End) {
   @mates[b] = a
 }
 
+pub fn Splices.cut(edit self, a: End, b: End) {
+  require @mates.get(a) == b
+
+  claim every end: End {
+    @mates.get(end) == if end == a or end == b { none } else { (old @mates).get(end) }
+  }
+
+  @mates.swap_remove(a)
+  @mates.swap_remove(b)
+}
+
 pub proof fn no_end_is_spliced_twice(splices: Splices, end: End, one: End, another: End) {
   require splices.mates.get(one) == end and splices.mates.get(another) == end
 

@@ -1,0 +1,100 @@
+// Carries out a plan on a copy of the network before anyone sees it. This shares nothing with the
+// search, so that a slip there can't have the caretaker cut someone off.
+import ./leads { joins_to_line }
+import ./network { ApartmentId, End, Network }
+import ./planning { Plan, Step }
+import ./survey { Survey }
+import ./tracing { reaches_line }
+
+pub type Fault =
+  | cuts_no_splice
+  | splices_twice
+  | interrupts_service
+  | misstates_who_is_served
+  | strands_an_apartment
+
+type Rehearsal { net: Network, in_use: Set<End> }
+
+// Returns the network as the plan leaves it.
+pub fn carry_out(before: Survey, plan: Plan) -> Network {
+  claim if succeeds {
+    every id: ApartmentId {
+      if Int(id) < before.net.apartments.size {
+        is_served(result, id) != plan.unserved.has(id)
+          and if is_served(before.net.mended(), id) { is_served(result.mended(), id) }
+      }
+    }
+  }
+
+  var rehearsal = Rehearsal { net: before.net, in_use: Set() }, served = Set<ApartmentId>()
+  for id: ApartmentId, _ in before.net.apartments {
+    if rehearsal.protect(before, id) { served.add(id) }
+  }
+
+  for repair in plan.repairs {
+    if repair.serves.any(id => rehearsal.protect(before, id)) { fail Fault.misstates_who_is_served }
+    for step in repair.steps { rehearsal.take_step(step) }
+    for id in repair.serves {
+      if not rehearsal.protect(before, id) { fail Fault.misstates_who_is_served }
+      served.add(id)
+    }
+  }
+
+  after = Survey(rehearsal.net)
+  (mended_before, mended_after) = (Survey(before.net.mended()), Survey(after.net.mended()))
+  for id: ApartmentId, _ in before.net.apartments {
+    if after.is_served(id) != served.has(id) or after.is_served(id) == plan.unserved.has(id) {
+      fail Fault.misstates_who_is_served
+    }
+
+    if mended_before.is_served(id) and not mended_after.is_served(id) {
+      fail Fault.strands_an_apartment
+    }
+  }
+
+  after.net
+}
+
+spec fn is_served(net: Network, apartment: ApartmentId) -> Bool {
+  any path: List<End> { joins_to_line(net, path, apartment) }
+}
+
+// Marks the apartment's paths to the line as in use, and returns whether it has any.
+fn Rehearsal.protect(edit self, before: Survey, apartment: ApartmentId) -> Bool {
+  var has_path = false
+  for earlier in before.traces(apartment) {
+    now = tracing.trace_back(@net, earlier.path[0])
+    if now.stop == :incoming {
+      @in_use.extend(now.path)
+      has_path = true
+    }
+  }
+
+  has_path
+}
+
+fn Rehearsal.take_step(edit self, step: Step) {
+  claim if succeeds {
+    match step {
+      :cut(a, b) => (old @net).splices.mates.get(a) == b
+      :splice(a, b) => not (old @net).splices.mates.has(a) and not (old @net).splices.mates.has(b)
+    }
+  }
+
+  claim every path: List<End> {
+    if reaches_line(old @net, path) and every end in path { @in_use.has(end) } {
+      reaches_line(@net, path)
+    }
+  }
+
+  claim identical(@in_use, old @in_use)
+
+  match step {
+    :cut(a, b) => {
+      if @net.splices.mates.get(a) != b { fail Fault.cuts_no_splice }
+      if @in_use.has(a) or @in_use.has(b) { fail Fault.interrupts_service }
+      @net.splices.cut(a, b)
+    }
+    :splice(a, b) => @net.splices.join(a, b) catch _ { fail Fault.splices_twice }
+  }
+}

@@ -1,0 +1,62 @@
+import ./helpers { box_with, end_named }
+import ./planning { Repair }
+
+// A is served, and C would be if its drop were mended. A repair is who it serves and then its
+// steps.
+fn rehearse(repairs: [Str], unserved: Str) {
+  net = box_with("""
+    splice street.1.1 to S.in; splice S.1 to a.1.1; splice S.2 to c.1.1
+    cable c from box to apartment C; tube red 1; broken red.1
+    """)
+  plan = Plan {
+    repairs: repairs.map(repair => {
+      parts = repair.split(',').list()
+      Repair { serves: apartments(net, parts[0]), steps: parts[1..].map(part => step(net, part)) }
+    }),
+    unserved: apartments(net, unserved),
+  }
+
+  _ = carry_out(Survey(net), plan)
+}
+
+fn apartments(net: Network, names: Str) -> List<ApartmentId> {
+  names.words().map(
+    name => ApartmentId(net.apartments.find_where(each => each.name == name) else panic("who?"))
+  )
+}
+
+fn step(net: Network, words: Str) -> Step {
+  [verb, one, other] = words.words().list() else panic("a step is three words")
+  (a, b) = (end_named(net, one), end_named(net, other))
+  if verb == "cut" { :cut(a, b) } else { :splice(a, b) }
+}
+
+const serve_b = "splice S.3 b.white.1"
+
+test "a sound plan passes" {
+  expect rehearse([], "B C") succeeds
+  expect rehearse(["B, splice S.4 b.white.1, cut b.white.1 S.4, {serve_b}"], "C") succeeds
+}
+
+test "a cut has to be of a splice that's there, and a splice of ends that are free" {
+  expect rehearse(["B, cut S.3 b.white.1, {serve_b}"], "C") fails :cuts_no_splice
+  expect rehearse(["B, cut S.2 b.white.1, {serve_b}"], "C") fails :cuts_no_splice
+  expect rehearse(["B, splice S.2 b.white.1"], "C") fails :splices_twice
+}
+
+test "nobody may be interrupted, even for a moment, or after an earlier repair served them" {
+  ends = each("S.1 a.white.1", "a.white.1 S.1", "S.in street.blue.1", "S.3 b.white.1")
+  expect rehearse(["B, {serve_b}", ", cut {ends}, splice {ends}"], "C") fails :interrupts_service
+}
+
+test "a plan has to say who's served, and by which repair" {
+  expect rehearse(["B"], "C") fails :misstates_who_is_served
+  expect rehearse(["A B, {serve_b}"], "C") fails :misstates_who_is_served
+  expect rehearse([", {serve_b}"], each("C", "B C")) fails :misstates_who_is_served
+  expect rehearse([", {serve_b}", "B"], "C") fails :misstates_who_is_served
+  expect rehearse(["B, {serve_b}"], each("", "B C")) fails :misstates_who_is_served
+}
+
+test "an apartment that's waiting for a break to be mended keeps its path" {
+  expect rehearse(["B, cut S.2 c.red.1, splice S.2 b.white.1"], "C") fails :strands_an_apartment
+}
