@@ -1,4 +1,5 @@
 import ./buildings
+import ./helpers
 import ./listing
 import ./model { Building }
 import ./plan_model
@@ -31,4 +32,74 @@ test "the first small buildings have every kind of repair" {
     kind => not printed.contains(kind)
   ) == []
   expect printed.lines().any(line => line.starts_with("Repair") and line.count(",") == 2)
+}
+
+// Follows the printed plan on the model, as the caretaker would, without asking how it was chosen.
+fn follow(start: Building, printed: Str) {
+  var building = copy start
+  for repair in printed.split_text("Repair ").list()[1..] {
+    lines = repair.lines()
+    (lit, served) = (building.lit_beams(), building.served())
+    for line in lines.filter(each => each.starts_with("  in ")) {
+      take_step(edit building, line)
+      expect Set.of(building.lit_beams()).has_all(Set.of(lit))
+    }
+
+    names = building.served().filter(name => not served.has(name))
+    expect lines[0].cut(' ').1 == "serves {names.join(", ")}"
+  }
+
+  expect Set.of(building.mended().served()).has_all(Set.of(start.mended().served()))
+}
+
+fn take_step(edit building: Building, line: Str) {
+  [_, where_it_is, verb, first, _, second] = line.words().list() else panic("a step has six words")
+  place = where_it_is.trim_suffix(":")
+  fibers = Map.of(building.fibers_in(place), fiber => (building.printed_name(fiber), fiber))
+  (one, other) = (fibers[first], fibers[second])
+  if verb == "cut" {
+    expect building.mate(place, one) == other
+    building.cut(place, one)
+  } else {
+    expect one != other
+      and building.mate(place, one) is none
+      and building.mate(place, other) is none
+    building.splices.push((place, one, other))
+  }
+}
+
+test "in any building, following the plan does what it says and harms nobody" (
+  seed: u64,
+  limit: Limit?,
+) {
+  for building in [buildings.generated(seed), buildings.cramped(seed)] {
+    follow(building, printed_plan(building, limit else 64))
+  }
+}
+
+test "after any repairs, following the plan does what it says and harms nobody" (
+  repairs: List<buildings.Repair>,
+  limit: Limit?,
+) {
+  building = buildings.repaired(repairs)
+  follow(building, printed_plan(building, limit else 64))
+}
+
+// This is the case behind NOTES.md's question on who's served in the middle of a repair.
+test "the steps start at the line, even if the first lights a path that a later one cuts" {
+  net = helpers.network_of("""
+    cable street from incoming to hall; tube blue 1
+    cable up from hall to attic; tube red 1
+    cable a from attic to apartment A; tube white 1
+    enclosure hall
+    enclosure attic; splitter S 1:128; splice up.1.1 to S.in; splice S.1 to a.1.1
+    """)
+  expect report.describe_plan(net, plan(Survey(net), Nat.from_u64(64))).lines() == [
+    "Repair 1 serves A",
+    "  in hall: splice street.blue.1 to up.red.1",
+    "  in attic: cut up.red.1 from S.in",
+    "  in attic: cut a.white.1 from S.1",
+    "  in attic: splice up.red.1 to a.white.1",
+    "1 of 1 apartment would be served",
+  ]
 }
