@@ -39,3 +39,9 @@ test "$(tail -n 1 report)" = '0 of 4,608 apartments served'
 grep -q '>cut off from 144-1, ' sheets/floor-1.svg
 named=$(grep -E '>(cut off from )?[0-9]+-[0-9]+[,<]' sheets/floor-1.svg | grep -oE '[0-9]+-[0-9]+' | sort -u | wc -l)
 test "$named" -eq 4608
+
+# With no drop spliced, the plan has a repair for every apartment.
+grep -v '^splice S\.' tower.txt > loose.txt
+"$PROGRAM" loose.txt -o sheets --plan > plan
+test "$(tail -n 1 plan)" = '4,608 of 4,608 apartments would be served'
+test "$(tail -n 2 plan | head -n 1)" = '  in floor-144: splice S.32 to drop-144-32.white.1'
