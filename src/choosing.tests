@@ -73,6 +73,19 @@ test "may take the fiber that lights another splitter, if that serves nobody" {
     == "A: a.white.1 up.red.1 T.1"
 }
 
+test "a splitter whose feed would be the best route may still beat the others without it" {
+  expect chosen("""
+    cable street from incoming to hall; tube blue 1
+    cable roof from incoming to attic; tube blue 1
+    cable up from hall to attic; tube red 3; broken red.3
+    cable a from hall to apartment A; tube white 1
+    enclosure hall; splice street.1.1 to up.1.1; splice up.1.2 to up.1.3
+    enclosure attic; splitter S 1:2; splitter T 1:2; splice up.1.1 to S.in; splice roof.1.1 to T.in
+    splice up.1.2 to up.1.3; splice T.1 to T.2
+    """)
+    == "A: a.white.1 up.red.2 S.1"
+}
+
 test "a splitter that's dark is no source" {
   expect chosen("cable a from hall to apartment A; tube white 1; enclosure hall; splitter S 1:2")
     == "none"

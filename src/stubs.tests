@@ -37,11 +37,11 @@ test "a kept part is unbroken, and ends in an enclosure" {
     == ["C 1:1 c.red.2 | up.red.1, c.red.3"]
 }
 
-test "the split counts a second path to a served apartment, but not one that leads nowhere" {
-  (onward, split) = each(("a.1.2", 8), ("stub.1.1", 2))
+test "the split counts a second path to a served apartment, but no dead end or break" {
+  (onward, split) = each(("a.1.2", 8), ("stub.1.1", 2), ("c.1.2", 2))
   expect stubs_in("""
     {both_served}; splice T.1 to c.1.1; splice T.2 to S.in; splice S.1 to {onward}
-    cable c from box to apartment C; tube red 1
+    cable c from box to apartment C; tube red 2; broken red.2
     """)
     == ["C 1:1 c.red.1", "C 1:{split} c.red.1 T.1"]
 }
