@@ -12,7 +12,7 @@ pub data Repair { serves: List<ApartmentId>, steps: List<Step> }
 pub data Plan { repairs: List<Repair>, unserved: List<ApartmentId> }
 
 pub fn plan(survey: Survey, max_split: Nat) -> Plan {
-  claim if succeeds { rehearsal.carry_out returned _ }
+  claim rehearsal.carry_out(survey, result) returned _
 
   draft = choose_repairs(survey.net, max_split)
   _ = rehearsal.carry_out(survey, draft) catch fault { panic("the plan is wrong: {fault.name}") }
