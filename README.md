@@ -21,6 +21,45 @@ doesn't change the exit code:
 
     splice-sheets: attic.svg isn't from this listing, and may be out of date
 
+## Planning repairs
+
+With `--plan`, the report is followed by the cuts and splices that would serve the unserved
+apartments. The sheets and the report still show the building as it's listed.
+
+    Repair 1 serves 2B
+      in hall: cut S1.2 from riser.blue.2
+      in hall: splice S1.2 to riser.blue.3
+      in landing: cut drop-2B.white.1 from riser.blue.2
+      in landing: splice riser.blue.3 to drop-2B.white.1
+    No repair found for 3A, 3C
+    2 of 4 apartments would be served
+
+Carry them out in order. The steps go from the line toward the apartment, and a splice names the
+line's side first.
+
+A repair keeps an unbroken part of one of an apartment's paths, if only one fiber of its drop. From
+there it takes cable fibers to the incoming line, or to an output of a lit splitter.
+
+- It takes no fiber or output that's broken or serves anyone.
+- It takes none by which the kept part leads to an apartment, and takes one that leads to an unserved
+  apartment only if the new path will lead there too. For both, breaks count as mended.
+- No path that it lights to an apartment is split more than 64 ways. A 1:16 splitter and then a 1:8
+  split it 128 ways. `--max-split N`, with `--plan`, sets another limit, a whole number from 1 up.
+
+Each repair is chosen in the building as the earlier ones leave it. The plan prefers, in this order:
+
+1. The most apartments newly served.
+2. The repair for the apartment that's first in the report.
+3. A path through a splitter, even one in the kept part, to a path through none.
+4. The fewest new splices.
+5. The fewest cuts.
+6. At the first fiber that differs, from the apartment on: a cable before a splitter, then the one
+   listed first, then the lower tube, then the lower number.
+
+A plan has limits. It mends no break, and brings no idle splitter into use: a dark one is only lit if
+it already leads to an unserved apartment. And since it chooses one repair at a time, it may not serve
+the most apartments that could be served.
+
 ## The listing
 
 ```
@@ -95,6 +134,9 @@ network as it was read, and stop before anything is drawn or printed.
   that was found doesn't follow on. That this makes it as long as it can be is only tested.
 - When a tube is laid out, each of its fibers gets one row, in numbered order from the top down, with
   that fiber's own use and splice.
+- No plan is made without passing the check under "What's checked as it runs". In the network that
+  the check ends with, the unserved apartments are just those that the plan says, and each one that
+  would be served once every break was mended still would be. That every plan passes is only tested.
 
 The compiler also checks that the program changes files only by making folders and saving sheets.
 That it saves under just the listed enclosures' names is only tested.
@@ -118,15 +160,31 @@ tubes of up to 26 fibers, in standard colors or their own. It covers:
 - That a Hebrew or Arabic name on a sheet is kept apart from the words after it.
 - Each printed path, and the reason where one stops.
 
+Which repairs a plan chooses, what they take, the limit on splitting and the printed words are only
+tested. In small generated buildings, the whole plan is compared with that of a model which tries every
+path. In larger ones, the model follows the printed steps, to see that each can be done, that none
+darkens a path that was lit when its repair began, and that each repair serves just whom it says.
+
 Other tests try 225 spellings of apartments' names, to see which match, and generated leftovers in the
 output folder, to see which are named and that none is changed.
 
 Examples cover reading the listing and its mistakes, putting cables that bring light in on the left,
 and saving the files, but never over the listing. A script draws a tower of 4,608 apartments, which
-takes about a second. No test renders a sheet, so the widths of words assume a monospaced font.
+takes about a second, and plans a repair for every one, which takes about four. Another plans for 500,
+half of them beyond repair, in under two.
+No test renders a sheet, so the widths of words assume a monospaced font.
 The printed report has no direction marks, so a terminal may reorder a path with Hebrew or Arabic names.
 
 ## What's checked as it runs
 
 That a splice's two ends are in one place, that a fiber is followed from a place where its cable
 ends, and that each lookup finds something. A failure would be a bug, and stops with a panic.
+
+Each plan is carried out on a copy of the network before it's printed, and a panic stops it unless:
+
+- Each cut is of a splice that's there, and each splice is of two free ends.
+- No cut touches a path of an apartment that was served at the start, or that an earlier repair says
+  it serves.
+- The apartments that a repair names are unserved before it and served after it, and nobody else is
+  newly served at the end.
+- Each apartment that would be served once every break was mended still would be.
