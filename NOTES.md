@@ -1,12 +1,11 @@
 # Notes
 
 ## Open questions about the spec
-- Does a splitter in a repair's kept part make it "a path through a splitter"? It's taken to, since
-  the kept part is on the new path. So a dark splitter gets a street fiber, and not a lit splitter's
-  output, if that takes less work or is first in a tie.
-- Is an apartment "served" in the middle of a repair? It's taken to be only if it was when that repair
-  began. Steps start at the line, so one may send light down a taken fiber's old splice to an unserved
-  apartment, until a later step of the same repair cuts it.
+- May `--only` take the path of an apartment that isn't named, and is only waiting for a break to be
+  mended? The ticket says that nothing is held back for the others, but doesn't name rule 12, so that
+  rule is kept. If the plan would leave such an apartment with no path to the line, it's made again
+  with no repair that does that to anyone whom rule 12 covers. So a named apartment may get a longer
+  route, or "No repair found", while a fiber that reads "cut off from" someone else stays as it is.
 
 ## Rules that must always hold
 1. No fiber end is spliced twice.
@@ -24,6 +23,8 @@
     newly serves just the apartments that it says.
 11. No step of a plan interrupts an apartment that's served.
 12. An apartment that would be served once every break was mended still would be after the plan.
+13. With `--only`, every repair newly serves at least one named apartment.
+14. Naming every apartment gives the same plan as leaving `--only` out.
 
 ## Other rules
 - The first mistake that's found in a listing is reported with its line, and nothing is saved. An
@@ -72,3 +73,10 @@
 - The limit on splitting covers every path that a repair lights, even a second one to an apartment
   that's served. It doesn't cover those that were lit already, or that a break keeps dark.
 - In choosing a repair, the "lower tube" is the one that's listed first in its cable.
+- During a repair, "served" means served when that repair began. Steps start at the line, so one may
+  send light down a taken fiber's old splice to an unserved apartment, until a later step cuts it.
+- With `--only`, a repair is for a named apartment, so one that isn't named doesn't win a tie by being
+  first in the report.
+- Spaces around a name in `--only` don't count, so a list can be copied from a plan. The names are
+  looked at after the listing is read, so a mistake in that is reported first. An unknown name is
+  reported before an empty one.
