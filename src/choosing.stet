@@ -9,7 +9,7 @@ import ./wiring { Inlet, TipId, Wiring }
 // The path goes from an apartment to the incoming line, or to an output of a lit splitter.
 pub data Choice { serves: List<ApartmentId>, path: List<TipId> }
 
-// How repairs for the same apartment compare, if they serve as many.
+// How repairs for the same apartment compare, if they serve as many named ones.
 data Candidate { has_no_splitter: Bool, route: Route, serves: List<ApartmentId> }
 
 Candidate is Ordered

@@ -1,9 +1,10 @@
-import ./helpers { network_of, tip_names }
+import ./helpers { apartments_named, network_of, tip_names }
 
-fn chosen(lines: Str, max_split: u64 = 64) -> Text {
+fn chosen(lines: Str, max_split: u64 = 64, named: [Text] = ["A", "B", "C"]) -> Text {
   net = network_of(lines)
   wiring = Wiring(net)
-  choice = next_repair(wiring, Stock(wiring), Nat.from_u64(max_split)) else return "none"
+  stock = Stock(wiring, apartments_named(net, named))
+  choice = next_repair(wiring, stock, Nat.from_u64(max_split)) else return "none"
   names = choice.serves.map(id => net.apartments[id].name).join("")
   "{names}: {tip_names(net, wiring, choice.path)}"
 }
@@ -22,6 +23,24 @@ test "serves the most apartments, or else the first, however much work that is" 
     == "BC: b.white.1 T.2 up.red.1 street.blue.1"
   expect chosen("{building}; splice T.1 to c.1.1; splice up.1.2 to b.1.1")
     == "A: a.white.1 up.red.1 street.blue.1"
+}
+
+test "only named apartments count, and the path is that of the first of them" {
+  building = """
+    {attic}; enclosure hall; splice street.1.1 to up.1.1
+    enclosure attic; splitter T 1:2; splice T.1 to c.1.1; splice T.2 to b.1.1
+    """
+  expect chosen(building, named: ["C"]) == "BC: c.white.1 T.1 up.red.1 street.blue.1"
+  expect chosen(building, named: ["A", "C"]) == "A: a.white.1 up.red.1 street.blue.1"
+  expect chosen(building, named: []) == "none"
+}
+
+test "an apartment that isn't named doesn't win a tie by being first" {
+  building = """
+    {attic}; enclosure hall; splice street.1.1 to up.1.1
+    enclosure attic; splitter T 1:2; splice T.1 to c.1.1; splice T.2 to a.1.1
+    """
+  expect chosen(building, named: ["B", "C"]) == "B: b.white.1 up.red.1 street.blue.1"
 }
 
 const lit_hall = "enclosure hall; splitter S 1:16; splice street.1.1 to S.in"

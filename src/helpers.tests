@@ -1,5 +1,5 @@
 import ./listing
-import ./network { EnclosureId, End, Network, Place }
+import ./network { ApartmentId, EnclosureId, End, Network, Place }
 import ./references { fiber_name }
 import ./wiring { TipId, Wiring }
 
@@ -18,6 +18,10 @@ pub const box = """
 pub fn box_with(lines: Str) -> Network { network_of("{box};{lines}") }
 
 pub fn first_enclosure(net: Network) -> EnclosureId { EnclosureId.at(net.enclosures, 0) }
+
+pub fn apartments_named(net: Network, names: [Text]) -> Set<ApartmentId> {
+  net.all_apartments().filter(id => names.has(net.apartments[id].name))
+}
 
 // Finds a fiber's end in the first enclosure.
 pub fn end_named(net: Network, name: Str) -> End {

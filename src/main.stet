@@ -47,12 +47,14 @@ SplitLimit is FromText {
 fn run(options: Options) {
   (source, origin) = read_listing(options.listing.path())
   survey = Survey(listing.parse(sections.decode(source)))
+  named = survey.net.all_apartments()
   save_sheets(survey, options.out.path(), origin)
   warn_of_leftovers(options.out.path(), survey.net.enclosures.map(sheet_name))
   io.with_stdout(add => add(report.describe(survey)))
   if options.plan {
-    plan = planning.plan(survey, options.max_split?.ways else Nat.from_u64(default_max_split))
-    io.with_stdout(add => add("\n" + report.describe_plan(survey.net, plan)))
+    plan =
+      planning.plan(survey, named, options.max_split?.ways else Nat.from_u64(default_max_split))
+    io.with_stdout(add => add("\n" + report.describe_plan(survey.net, named, plan)))
   }
 }
 

@@ -57,6 +57,10 @@ pub fn Network.mended(self) -> Network {
   Network { ..self, broken: Set() }
 }
 
+pub fn Network.all_apartments(self) -> Set<ApartmentId> {
+  Set.of(List.filled_by(@apartments.size, at => ApartmentId(at)))
+}
+
 pub fn Network.groups(self, part: Part) -> List<Group> {
   match part {
     :cable(id) => List.filled_by(@cables[id].tubes.size, tube => Group.tube(id, tube))

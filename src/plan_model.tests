@@ -17,22 +17,30 @@ data Trial {
 Trial is Ordered
 
 // What's known of the building before a repair.
-data Before { building: Building, lit: List<Beam>, mended: List<Beam>, unserved: List<Text> }
+data Before {
+  building: Building,
+  lit: List<Beam>,
+  mended: List<Beam>,
+  unserved: List<Text>,
+  wanting: List<Text>,  // The named apartments that are unserved.
+}
 
-pub fn plan(take building: Building, max_split: Int) -> Text {
+pub fn plan(take building: Building, named: [Text], max_split: Int) -> Text {
   var text = "", number = 0
   loop {
     served = building.served()
     unserved = building.apartments().filter(name => not served.has(name))
+    wanting = unserved.filter(name => named.has(name))
     before = Before {
       building,
       lit: building.lit_beams(),
       mended: building.mended().beams(),
       unserved,
+      wanting,
     }
 
     (_, path) = before.repairs(max_split).min_by(repair => repair.0) else {
-      if not unserved.is_empty() { text += "No repair found for {unserved.join(", ")}\n" }
+      if not wanting.is_empty() { text += "No repair found for {wanting.join(", ")}\n" }
       total = building.apartments().size.with_noun("apartment", "apartments")
       return "{text}{served.size} of {total} would be served\n"
     }
@@ -49,7 +57,7 @@ fn Before.repairs(self, max_split: Int) -> List<(Trial, Path)> {
   var repairs = List<(Trial, Path)>()
   lit = @building.lit_exits()
   for beam in @building.beams() {
-    apartment = @unserved.find_where(name => beam.ends_in(name)) else continue
+    apartment = @wanting.find_where(name => beam.ends_in(name)) else continue
     top = beam.exits[0]
     if @building.broken.has(top.fiber) or top.fiber.ends_with(".in") { continue }
     if not @building.enclosures.has(entry_of(@building, top).place) { continue }
@@ -163,5 +171,5 @@ fn Before.count_served_by(self, path: Path, max_split: Int) -> Int? {
     }
   }
 
-  @unserved.count(name => new.any(beam => beam.ends_in(name)))
+  @wanting.count(name => new.any(beam => beam.ends_in(name)))
 }

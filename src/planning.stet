@@ -11,18 +11,19 @@ pub type Step = cut(End, End) | splice(End, End)
 pub data Repair { serves: List<ApartmentId>, steps: List<Step> }
 pub data Plan { repairs: List<Repair>, unserved: List<ApartmentId> }
 
-pub fn plan(survey: Survey, max_split: Nat) -> Plan {
+// Repairs are made only for the named apartments, but `serves` and `unserved` cover them all.
+pub fn plan(survey: Survey, named: Set<ApartmentId>, max_split: Nat) -> Plan {
   claim rehearsal.carry_out(survey, result) returned _
 
-  draft = choose_repairs(survey.net, max_split)
+  draft = choose_repairs(survey.net, named, max_split)
   _ = rehearsal.carry_out(survey, draft) catch fault { panic("the plan is wrong: {fault.name}") }
   draft
 }
 
-fn choose_repairs(net: Network, max_split: Nat) -> Plan {
+fn choose_repairs(net: Network, named: Set<ApartmentId>, max_split: Nat) -> Plan {
   var wiring = Wiring(net), repairs = List<Repair>()
   loop {
-    stock = Stock(wiring)
+    stock = Stock(wiring, named)
     choice = choosing.next_repair(wiring, stock, max_split)
       else return Plan { repairs, unserved: stock.unserved.keys() }
     repairs.push(Repair { serves: choice.serves, steps: lay_path(edit wiring, choice.path) })

@@ -1,3 +1,4 @@
+import random
 import ./buildings
 import ./helpers
 import ./listing
@@ -7,27 +8,39 @@ import ./report
 
 type Limit = Int where 1 <= it <= 12
 
-fn printed_plan(building: Building, max_split: Int) -> Text {
+fn printed_plan(building: Building, names: [Text], max_split: Int) -> Text {
   net = listing.parse(building.listing())
-  report.describe_plan(net, plan(Survey(net), Nat.from_u64(u64(max_split))))
+  named = helpers.apartments_named(net, names)
+  report.describe_plan(net, named, plan(Survey(net), named, Nat.from_u64(u64(max_split))))
+}
+
+fn some_apartments(building: Building, seed: u64) -> List<Text> {
+  var rng = random.new(~seed)
+  building.apartments().filter(_ => rng.chance(0.5))
 }
 
 // Returns the plan, so that a test can tell what it has tried.
-fn compare(building: Building, max_split: Int) -> Text {
-  printed = printed_plan(building, max_split)
-  expect printed == plan_model.plan(building, max_split)
+fn compare(building: Building, named: [Text], max_split: Int) -> Text {
+  printed = printed_plan(building, named, max_split)
+  expect printed == plan_model.plan(building, named, max_split)
   printed
 }
 
 test "in any small building, the plan is the model's" (seed: u64, limit: Limit?) {
-  _ = compare(buildings.cramped(seed), limit else 64)
+  building = buildings.cramped(seed)
+  _ = compare(building, building.apartments(), limit else 64)
+  _ = compare(building, some_apartments(building, seed), limit else 64)
 }
 
 // A quick run tries few seeds, and a change to the generator could leave a case out unnoticed.
 test "the first small buildings have every kind of repair" {
   set_time_limit(120s)
-  printed =
-    List.filled_by(300, seed => compare(buildings.cramped(u64(seed)), 2 + seed % 9)).join("")
+  printed = List
+    .filled_by(300, seed => {
+      building = buildings.cramped(u64(seed))
+      compare(building, building.apartments(), 2 + seed % 9)
+    })
+    .join("")
   expect ["Repair 4 ", ": cut S", ".in from ", ".in\n", "No repair"].filter(
     kind => not printed.contains(kind)
   ) == []
@@ -35,8 +48,9 @@ test "the first small buildings have every kind of repair" {
 }
 
 // Follows the printed plan on the model, as the caretaker would, without asking how it was chosen.
-fn follow(start: Building, printed: Str) {
+fn follow(start: Building, named: [Text], max_split: Int) {
   var building = copy start
+  printed = printed_plan(start, named, max_split)
   for repair in printed.split_text("Repair ").list()[1..] {
     lines = repair.lines()
     (lit, served) = (building.lit_beams(), building.served())
@@ -47,6 +61,7 @@ fn follow(start: Building, printed: Str) {
 
     names = building.served().filter(name => not served.has(name))
     expect lines[0].cut(' ').1 == "serves {names.join(", ")}"
+    expect names.any(name => named.has(name))
   }
 
   expect Set.of(building.mended().served()).has_all(Set.of(start.mended().served()))
@@ -73,19 +88,22 @@ test "in any building, following the plan does what it says and harms nobody" (
   limit: Limit?,
 ) {
   for building in [buildings.generated(seed), buildings.cramped(seed)] {
-    follow(building, printed_plan(building, limit else 64))
+    follow(building, building.apartments(), limit else 64)
+    follow(building, some_apartments(building, seed), limit else 64)
   }
 }
 
 test "after any repairs, following the plan does what it says and harms nobody" (
   repairs: List<buildings.Repair>,
   limit: Limit?,
+  seed: u64,
 ) {
   building = buildings.repaired(repairs)
-  follow(building, printed_plan(building, limit else 64))
+  follow(building, building.apartments(), limit else 64)
+  follow(building, some_apartments(building, seed), limit else 64)
 }
 
-// This is the case behind NOTES.md's question on who's served in the middle of a repair.
+// This is the case behind NOTES.md's rule on who's served in the middle of a repair.
 test "the steps start at the line, even if the first lights a path that a later one cuts" {
   net = helpers.network_of("""
     cable street from incoming to hall; tube blue 1
@@ -94,7 +112,8 @@ test "the steps start at the line, even if the first lights a path that a later 
     enclosure hall
     enclosure attic; splitter S 1:128; splice up.1.1 to S.in; splice S.1 to a.1.1
     """)
-  expect report.describe_plan(net, plan(Survey(net), Nat.from_u64(64))).lines() == [
+  all = net.all_apartments()
+  expect report.describe_plan(net, all, plan(Survey(net), all, Nat.from_u64(64))).lines() == [
     "Repair 1 serves A",
     "  in hall: splice street.blue.1 to up.red.1",
     "  in attic: cut up.red.1 from S.in",

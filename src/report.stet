@@ -51,14 +51,15 @@ fn describe_trace(net: Network, found: Trace) -> Text {
   }
 }
 
-pub fn describe_plan(net: Network, plan: Plan) -> Text {
+pub fn describe_plan(net: Network, named: Set<ApartmentId>, plan: Plan) -> Text {
   var text = ""
   for at, repair in plan.repairs {
     text += "Repair {at + 1} serves {names(net, repair.serves)}\n"
     for step in repair.steps { text += "  {describe_step(net, step)}\n" }
   }
 
-  if not plan.unserved.is_empty() { text += "No repair found for {names(net, plan.unserved)}\n" }
+  left = plan.unserved.filter(id => named.has(id))
+  if not left.is_empty() { text += "No repair found for {names(net, left)}\n" }
   text + "{out_of_all(net, net.apartments.size - plan.unserved.size)} would be served\n"
 }
 

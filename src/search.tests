@@ -5,7 +5,7 @@ import ./stock { Stock }
 fn route_in(lines: Str) -> Text {
   net = network_of(lines)
   wiring = Wiring(net)
-  stock = Stock(wiring)
+  stock = Stock(wiring, net.all_apartments())
   stub = stubs.in_order(wiring, stock)[0]
   takeable = stock.takeable(wiring, stub.root(wiring))
   route =

@@ -4,7 +4,7 @@ import ./network { ApartmentId }
 import ./wiring { FiberId, TipId, Wiring }
 
 // An unserved apartment's traces with every break mended, and each fiber that's on any of them.
-pub data Waiting { traces: List<List<TipId>>, fibers: List<FiberId> }
+pub data Waiting { is_named: Bool, traces: List<List<TipId>>, fibers: List<FiberId> }
 
 pub type Takeable = SideTable<FiberId, Bool>
 
@@ -20,7 +20,7 @@ pub type Stock {
   is_free: Takeable = SideTable.new(),
 }
 
-pub fn Stock.new(wiring: Wiring) -> Stock {
+pub fn Stock.new(wiring: Wiring, named: Set<ApartmentId>) -> Stock {
   var stock = Stock {
     is_idle: SideTable.filled(wiring.fibers, true),
     waiting_count: SideTable.filled(wiring.fibers, 0),
@@ -36,7 +36,8 @@ pub fn Stock.new(wiring: Wiring) -> Stock {
   for at, drops in wiring.drops.items {
     apartment = ApartmentId(at)
     if is_served[apartment] { continue }
-    var waiting = Waiting { traces: drops.map(tip => wiring.trace_back(tip)), fibers: [] }
+    traces = drops.map(tip => wiring.trace_back(tip))
+    var waiting = Waiting { is_named: named.has(apartment), traces, fibers: [] }
     for path in waiting.traces {
       for tip in path {
         if last_counted[tip.fiber] == apartment { continue }

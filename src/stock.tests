@@ -13,7 +13,7 @@ const building = """
 fn barred(root: Str, in_box: Str, in_attic: Str = "") -> Text {
   net = network_of("{building}; {in_box}; enclosure attic; {in_attic}")
   wiring = Wiring(net)
-  takeable = Stock(wiring).takeable(wiring, tip_named(net, wiring, root))
+  takeable = Stock(wiring, net.all_apartments()).takeable(wiring, tip_named(net, wiring, root))
   ["street.blue.1", "street.blue.2", "up.red.1", "up.red.2", "up.red.3", "up.red.4"]
     .filter(name => not takeable[wiring.tips[tip_named(net, wiring, name)].fiber])
     .join(" ")
@@ -54,7 +54,7 @@ test "knows who's unserved, and how far each lit splitter's light is split" {
     {building}; splice street.1.1 to T.in; splice T.1 to S.in; splice S.1 to b.1.1
     enclosure attic; splitter U 1:8
     """)
-  stock = Stock(Wiring(net))
+  stock = Stock(Wiring(net), net.all_apartments())
   expect stock.unserved.keys().map(id => net.apartments[id].name) == ["A", "C"]
   expect stock.splits.values().map(split => split.decimal()) == ["2", "4"]
 }

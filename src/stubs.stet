@@ -7,42 +7,48 @@ import ./wiring { TipId, Wiring }
 // Kept parts that would all light the same apartments: either those of one apartment that have no
 // splitter, or those whose last splitter is the same.
 pub data Stub {
-  // Who would be newly served, in the report's order. The paths are the first one's.
+  // Who would be newly served, in the report's order.
   serves: List<ApartmentId>,
+  // Those of them that are named. The paths are the first one's.
+  named: List<ApartmentId> = [],
   // A kept part is the start of one of these, and has at least `shortest` of its tips.
-  paths: List<List<TipId>>,
-  shortest: Size,
+  paths: List<List<TipId>> = [],
+  shortest: Size = 1,
 }
 
-// The stubs that serve the most come first, and then those of the report's first apartment.
+// The stubs of named apartments. Those that serve the most of them come first, and then those of
+// the one that's first in the report.
 pub fn in_order(wiring: Wiring, stock: Stock) -> List<Stub> {
   var stubs = List<Stub>(), by_input = Map<TipId, Stub>()
   for apartment, waiting in stock.unserved {
-    var direct = Stub { serves: [apartment], paths: [], shortest: 1 }
+    var direct = Stub { serves: [apartment], named: [apartment] }
     for whole in waiting.traces {
       path = whole[..whole.find_where(tip => not can_keep(wiring, tip)) else whole.size]
       if not path.is_empty() { direct.paths.push(up_to_splitter(wiring, path, 1)) }
       for at, tip in path {
         :output(input) = tip.kind else continue
-        edit stub = by_input.get_or_insert_by(input, () => Stub {
-          serves: [],
-          paths: [up_to_splitter(wiring, path, at + 1)],
-          shortest: at + 1,
-        })
+        edit stub = by_input.get_or_insert_by(input, () => Stub { serves: [] })
+        if stub.serves.last() == apartment { continue }
+        stub.serves.push(apartment)
+        if not waiting.is_named { continue }
+        if stub.named.is_empty() {
+          stub.paths = [up_to_splitter(wiring, path, at + 1)]
+          stub.shortest = at + 1
+        }
 
-        if stub.serves.last() != apartment { stub.serves.push(apartment) }
+        stub.named.push(apartment)
       }
     }
 
-    if not direct.paths.is_empty() { stubs.push(direct) }
+    if waiting.is_named and not direct.paths.is_empty() { stubs.push(direct) }
   }
 
-  stubs += by_input.values()
+  stubs += by_input.values().filter(stub => not stub.named.is_empty())
   stubs.sort_by(stub => stub.rank())
   stubs
 }
 
-pub fn Stub.rank(self) -> (Int, Int) { (-@serves.size, Int(@serves[0])) }
+pub fn Stub.rank(self) -> (Int, Int) { (-@named.size, Int(@named[0])) }
 
 fn can_keep(wiring: Wiring, tip: TipId) -> Bool {
   not tip.is_broken and wiring.entry(tip).place is :enclosure(_)
