@@ -179,7 +179,8 @@ fn Reader.place(edit self, line: Line, words: [Text]) -> Place {
     ["incoming"] => :incoming
     ["nowhere"] => :nowhere
     ["apartment", name] => {
-      key = apartment_key(line, name)
+      check_apartment_name(line, name)
+      key = apartment_key(name)
       if not @apartments.has(key) {
         @network.apartments.push(Apartment { name })
         @apartments[key] = ApartmentId.at(@network.apartments, @network.apartments.size - 1)
@@ -224,12 +225,14 @@ fn not_a_color(word: Str) -> Text {
 }
 
 // Doors have numbers such as 2.01 and 3/4. A comma would read as two apartments in a label.
-fn apartment_key(line: Line, name: Str) -> Text {
+fn check_apartment_name(line: Line, name: Str) {
   if name.char_list().any(c => c == ',' or not unicode.is_printable(c)) {
     fail line.mistake("an apartment's name can't have a comma or an unprintable character")
   }
+}
 
-  // `name_key` would turn ß into ss, but Weiß and Weiss may be neighbors.
+// `name_key` would turn ß into ss, but Weiß and Weiss may be neighbors.
+pub fn apartment_key(name: Str) -> Text {
   unicode.split_where(name, c => c is 'ß' | 'ẞ').map(unicode.name_key).join("ß")
 }
 

@@ -4,6 +4,7 @@ import io
 import system
 import unicode
 import ./listing
+import ./naming { BadName }
 import ./network { Enclosure, EnclosureId }
 import ./planning
 import ./report
@@ -23,10 +24,16 @@ data Options {
   out: cli.File,            // where to save each ENCLOSURE.svg
   plan: Bool,               // also plan the splices that would serve the unserved apartments
   max_split: SplitLimit?,   // the most ways that a plan may split the light, if not 64
-} where plan or max_split is none, "--max-split needs --plan"
+  only: List<Text>,         // plan just for these apartments, as in 2B,3C
+}
+  where plan or max_split is none, "--max-split needs --plan",
+    plan or only.is_empty(), "--only needs --plan"
 
 Options is cli.Cli {
-  listing as "LISTING", out as "-o --out FOLDER", max_split as "--max-split N"
+  listing as "LISTING",
+  out as "-o --out FOLDER",
+  max_split as "--max-split N",
+  only as "--only NAMES"
 }
 
 type SplitLimit { ways: Nat }
@@ -47,7 +54,12 @@ SplitLimit is FromText {
 fn run(options: Options) {
   (source, origin) = read_listing(options.listing.path())
   survey = Survey(listing.parse(sections.decode(source)))
-  named = survey.net.all_apartments()
+  named = if options.only.is_empty() {
+    survey.net.all_apartments()
+  } else {
+    naming.apartments_in(survey.net, options.only)
+  }
+
   save_sheets(survey, options.out.path(), origin)
   warn_of_leftovers(options.out.path(), survey.net.enclosures.map(sheet_name))
   io.with_stdout(add => add(report.describe(survey)))
@@ -116,6 +128,8 @@ fn main() -> u8 {
   run(options) catch e {
     return match e {
       Mistake(mistake) => complain(1, "line {mistake.line_number}: {mistake.message}")
+      BadName(:empty) => complain(2, "--only has an empty name")
+      BadName(:unknown(name)) => complain(2, "--only: there's no apartment named {name}")
       WouldReplaceListing(clash) => complain(2, "{clash.file_name} would replace the listing")
       io.Error(error) => complain(2, "{error}")
     }
