@@ -35,12 +35,12 @@ fn best_for(wiring: Wiring, stock: Stock, stub: Stub, max_split: Nat) -> Candida
   // Unless the kept part has a splitter, the street is the last resort.
   has_splitter = stub.has_splitter(wiring)
   preferred = sources.filter(inlet => has_splitter or inlet.origin != :line)
-  if cheapest_route(wiring, stub, takeable, preferred) is some(route) {
+  if sparing_route(wiring, stock, stub, takeable, preferred) is some(route) {
     return Candidate { has_no_splitter: false, route, serves: stub.serves }
   }
 
   street = sources.filter(inlet => not has_splitter and inlet.origin == :line)
-  route = try cheapest_route(wiring, stub, takeable, street)
+  route = try sparing_route(wiring, stock, stub, takeable, street)
   Candidate { has_no_splitter: true, route, serves: stub.serves }
 }
 
@@ -68,6 +68,26 @@ fn sources_in_reach(wiring: Wiring, stock: Stock, stub: Stub, takeable: Takeable
   }
 
   sources
+}
+
+// The cheapest route that leaves each spared apartment a lifeline. When the search takes from all
+// of one's lifelines, it's tried again without each of them in turn.
+fn sparing_route(
+  wiring: Wiring,
+  stock: Stock,
+  stub: Stub,
+  takeable: Takeable,
+  sources: [Inlet],
+) -> Route? {
+  route = try cheapest_route(wiring, stub, takeable, copy sources)
+  lifelines = stock.stranded_by(wiring, stub.root(wiring), route.path) else return route
+  lifelines
+    .filter_map(lifeline => {
+      var without_lifeline = copy takeable
+      for fiber in lifeline { without_lifeline[fiber] = false }
+      sparing_route(wiring, stock, stub, without_lifeline, sources)
+    })
+    .min()
 }
 
 // A lit splitter that serves nobody has a feed that may be taken, but not by a route that ends at

@@ -724,3 +724,22 @@ test "naming every apartment gives the same plan as naming none" with scenarios 
     expect run_on(lines, "--plan --only {names.join(",")}") == run_on(lines, "--plan")
   })
 }
+
+test "a dark fiber isn't held back for an apartment that isn't named" with scenarios {
+  with_tool(() => {
+    stdout = """
+      2A  served      drop-2A.white.1 < riser.blue.1 < S1.1 < street.blue.1 < incoming line
+      2B  NOT SERVED  drop-2B.white.1 < riser.blue.2, which isn't spliced in hall
+      2C  NOT SERVED  drop-2C.white.1, which isn't spliced in landing
+      1 of 3 apartments served
+
+      Repair 1 serves 2C
+        in hall: splice S1.2 to riser.blue.2
+        in landing: cut riser.blue.2 from drop-2B.white.1
+        in landing: splice riser.blue.2 to drop-2C.white.1
+      2 of 3 apartments would be served
+
+      """
+    expect run_on(last_riser_fiber, "--plan --only 2C") == CommandResult { stdout }
+  })
+}

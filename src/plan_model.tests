@@ -23,9 +23,11 @@ data Before {
   mended: List<Beam>,
   unserved: List<Text>,
   wanting: List<Text>,  // The named apartments that are unserved.
+  spared: [Text],
 }
 
 pub fn plan(take building: Building, named: [Text], max_split: Int) -> Text {
+  spared = building.mended().served()
   var text = "", number = 0
   loop {
     served = building.served()
@@ -37,6 +39,7 @@ pub fn plan(take building: Building, named: [Text], max_split: Int) -> Text {
       mended: building.mended().beams(),
       unserved,
       wanting,
+      spared,
     }
 
     (_, path) = before.repairs(max_split).min_by(repair => repair.0) else {
@@ -161,8 +164,9 @@ fn Before.count_served_by(self, path: Path, max_split: Int) -> Int? {
   }
 
   mended = after.mended()
+  if not Set.of(mended.served()).has_all(Set.of(@spared)) { return none }
   for taken in path.exits[path.kept..] {
-    for name in @unserved {
+    for name in @wanting {
       if @mended.any(beam => beam.passes(taken.fiber) and beam.ends_in(name))
           and not mended.shine_on([taken])
             .any(exits => Beam { exits, is_lit: true }.ends_in(name)) {

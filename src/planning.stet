@@ -22,8 +22,9 @@ pub fn plan(survey: Survey, named: Set<ApartmentId>, max_split: Nat) -> Plan {
 
 fn choose_repairs(net: Network, named: Set<ApartmentId>, max_split: Nat) -> Plan {
   var wiring = Wiring(net), repairs = List<Repair>()
+  spared = wiring.reached_once_mended(wiring.street)
   loop {
-    stock = Stock(wiring, named)
+    stock = Stock(wiring, named, spared)
     choice = choosing.next_repair(wiring, stock, max_split)
       else return Plan { repairs, unserved: stock.unserved.keys() }
     repairs.push(Repair { serves: choice.serves, steps: lay_path(edit wiring, choice.path) })

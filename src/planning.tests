@@ -122,3 +122,66 @@ test "the steps start at the line, even if the first lights a path that a later 
     "1 of 1 apartment would be served",
   ]
 }
+
+// The plan for A alone. B isn't named, and only waits for its drop to be mended.
+fn plan_beside_a_break(in_hall: Str, in_attic: Str, more_lines: Str = "") -> List<Text> {
+  net = helpers.network_of("""
+    cable street from incoming to hall; tube blue 1
+    cable a from attic to apartment A; tube white 1
+    cable b from attic to apartment B; tube white 2; broken white.1-2
+    cable up from hall to attic; tube red 2; {more_lines}
+    enclosure hall; splitter S 1:2; splice street.1.1 to S.in; {in_hall}
+    enclosure attic; {in_attic}
+    """)
+  named = helpers.apartments_named(net, ["A"])
+  printed = report.describe_plan(net, named, plan(Survey(net), named, Nat.from_u64(64))).lines()
+  printed[..printed.size - 1].map(line => "{line.trim()}")
+}
+
+test "an apartment that's waiting for a break to be mended keeps its path, though it isn't named" {
+  (in_hall, in_attic) = ("splice S.1 to up.1.1", "splice up.1.1 to b.1.1")
+  expect plan_beside_a_break(in_hall, in_attic) == [
+    "Repair 1 serves A",
+    "in hall: splice S.2 to up.red.2",
+    "in attic: splice up.red.2 to a.white.1",
+  ]
+  expect plan_beside_a_break(in_hall, in_attic, "broken red.2") == ["No repair found for A"]
+}
+
+test "it keeps no fiber that mending wouldn't light" {
+  expect plan_beside_a_break("splice S.1 to up.1.1", "splice up.1.1-2 to b.1.1-2") == [
+    "Repair 1 serves A",
+    "in hall: splice S.2 to up.red.2",
+    "in attic: cut up.red.2 from b.white.2",
+    "in attic: splice up.red.2 to a.white.1",
+  ]
+}
+
+test "of two such paths, it keeps whichever the repair doesn't need" {
+  (broken, taken) = each((1, 2), (2, 1))
+  expect plan_beside_a_break(
+    "splice S.1-2 to up.1.1-2",
+    "splice up.1.1-2 to b.1.1-2",
+    "broken red.{broken}",
+  )
+    == [
+      "Repair 1 serves A",
+      "in attic: cut up.red.{taken} from b.white.{taken}",
+      "in attic: splice up.red.{taken} to a.white.1",
+    ]
+}
+
+// B's first path has the only idle output, and its second has the riser's only whole fiber.
+test "a repair doesn't take from both paths, though that would go through a splitter" {
+  in_hall = "splice S.1 to up.1.1; splice S.2 to c.1.1; splice road.1.1 to up.1.2"
+  in_attic = "splice up.1.1-2 to b.1.1-2"
+  more_lines = """
+    broken red.1; cable road from incoming to hall; tube blue 1
+    cable c from hall to apartment C; tube white 1
+    """
+  expect plan_beside_a_break(in_hall, in_attic, more_lines) == [
+    "Repair 1 serves A",
+    "in attic: cut up.red.2 from b.white.2",
+    "in attic: splice up.red.2 to a.white.1",
+  ]
+}

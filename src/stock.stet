@@ -3,8 +3,11 @@ import big { Nat }
 import ./network { ApartmentId }
 import ./wiring { FiberId, TipId, Wiring }
 
-// An unserved apartment's traces with every break mended, and each fiber that's on any of them.
+// An unserved apartment's traces with every break mended, and the fibers that are held back for it.
 pub data Waiting { is_named: Bool, traces: List<List<TipId>>, fibers: List<FiberId> }
+
+// The fibers of a path that would serve an apartment once every break was mended.
+pub type Lifeline = Set<FiberId>
 
 pub type Takeable = SideTable<FiberId, Bool>
 
@@ -12,15 +15,23 @@ pub type Stock {
   pub readonly unserved: Map<ApartmentId, Waiting> = Map(),
   // How many ways each lit splitter's outputs are split, by its input.
   pub readonly splits: Map<TipId, Frozen<Nat>> = Map(),
+  // The spared apartments that have several lifelines. A repair may take from all but one of them.
+  lifelines: Map<ApartmentId, List<Lifeline>> = Map(),
   // It's unbroken, and serves nobody.
   is_idle: SideTable<FiberId, Bool>,
-  // How many unserved apartments it leads to.
+  // How many unserved apartments it's held back for.
   waiting_count: SideTable<FiberId, Int>,
-  // It's idle, and leads to no unserved apartment.
+  // It's idle, and held back for nobody.
   is_free: Takeable = SideTable.new(),
 }
 
-pub fn Stock.new(wiring: Wiring, named: Set<ApartmentId>) -> Stock {
+// A named apartment's traces are all held back for it. Any other gets nothing, unless it's
+// `spared`, and then it just keeps a lifeline.
+pub fn Stock.new(
+  wiring: Wiring,
+  named: Set<ApartmentId>,
+  spared: Set<ApartmentId> = Set(),
+) -> Stock {
   var stock = Stock {
     is_idle: SideTable.filled(wiring.fibers, true),
     waiting_count: SideTable.filled(wiring.fibers, 0),
@@ -38,8 +49,14 @@ pub fn Stock.new(wiring: Wiring, named: Set<ApartmentId>) -> Stock {
     if is_served[apartment] { continue }
     traces = drops.map(tip => wiring.trace_back(tip))
     var waiting = Waiting { is_named: named.has(apartment), traces, fibers: [] }
+    var lifelines = List<Lifeline>()
+    if not waiting.is_named and spared.has(apartment) {
+      lifelines = lifelines_among(wiring, waiting.traces)
+    }
+
     for path in waiting.traces {
       for tip in path {
+        if not (waiting.is_named or is_on_all(lifelines, tip.fiber)) { continue }
         if last_counted[tip.fiber] == apartment { continue }
         last_counted[tip.fiber] = apartment
         stock.waiting_count[tip.fiber] += 1
@@ -49,9 +66,20 @@ pub fn Stock.new(wiring: Wiring, named: Set<ApartmentId>) -> Stock {
     }
 
     stock.unserved[apartment] = waiting
+    if lifelines.size > 1 { stock.lifelines[apartment] = lifelines }
   }
 
   stock
+}
+
+fn lifelines_among(wiring: Wiring, traces: [List<TipId>]) -> List<Lifeline> {
+  traces
+    .filter(path => wiring.entry(path[path.size - 1]).place == :incoming)
+    .map(path => Set.of(path.map(tip => tip.fiber)))
+}
+
+fn is_on_all(lifelines: [Lifeline], fiber: FiberId) -> Bool {
+  not lifelines.is_empty() and lifelines.all(lifeline => lifeline.has(fiber))
 }
 
 // Returns which apartments are served.
@@ -91,4 +119,16 @@ pub fn Stock.takeable(self, wiring: Wiring, root: TipId) -> Takeable {
 
   for ray in onward { takeable[ray.tip.fiber] = false }
   takeable
+}
+
+// If a path of takeable fibers would strand a spared apartment, returns that one's lifelines.
+pub fn Stock.stranded_by(self, wiring: Wiring, root: TipId, path: [TipId]) -> List<Lifeline>? {
+  for apartment, lifelines in @lifelines {
+    if lifelines.all(lifeline => path.any(tip => lifeline.has(tip.fiber)))
+        and not wiring.reached_once_mended([root]).has(apartment) {
+      return lifelines
+    }
+  }
+
+  none
 }

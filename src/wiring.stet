@@ -169,6 +169,17 @@ pub fn Wiring.shine_into(self, start: TipId, is_mended: Bool) -> List<Ray> {
   rays
 }
 
+pub fn Wiring.reached_once_mended(self, starts: [TipId]) -> Set<ApartmentId> {
+  var apartments = Set<ApartmentId>()
+  for start in starts {
+    for ray in @shine_into(start, is_mended: true) {
+      if ray.tip.place is :apartment(id) { apartments.add(id) }
+    }
+  }
+
+  apartments
+}
+
 fn Wiring.add_rays(self, edit rays: List<Ray>, entry: TipId, source: Size?, is_mended: Bool) {
   so_far = if source is some(at) { rays[at].split } else { Frozen.of(Nat.from_u64(1)) }
   match entry.kind {
