@@ -26,8 +26,21 @@ data Before {
   spared: [Text],
 }
 
-pub fn plan(take building: Building, named: [Text], max_split: Int) -> Text {
+pub fn plan(building: Building, named: [Text], max_split: Int) -> Text {
   spared = building.mended().served()
+  (text, after) = plan_sparing(building, named, [], max_split)
+  if Set.of(after.mended().served()).has_all(Set.of(spared)) { return text }
+  plan_sparing(building, named, spared, max_split).0
+}
+
+// After each repair, mending every break would serve those in `spared`. Also returns the building
+// as the plan leaves it.
+pub fn plan_sparing(
+  take building: Building,
+  named: [Text],
+  spared: [Text],
+  max_split: Int,
+) -> (Text, Building) {
   var text = "", number = 0
   loop {
     served = building.served()
@@ -45,7 +58,7 @@ pub fn plan(take building: Building, named: [Text], max_split: Int) -> Text {
     (_, path) = before.repairs(max_split).min_by(repair => repair.0) else {
       if not wanting.is_empty() { text += "No repair found for {wanting.join(", ")}\n" }
       total = building.apartments().size.with_noun("apartment", "apartments")
-      return "{text}{served.size} of {total} would be served\n"
+      return ("{text}{served.size} of {total} would be served\n", building)
     }
 
     steps = lay(edit building, path)

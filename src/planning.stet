@@ -15,18 +15,34 @@ pub data Plan { repairs: List<Repair>, unserved: List<ApartmentId> }
 pub fn plan(survey: Survey, named: Set<ApartmentId>, max_split: Nat) -> Plan {
   claim rehearsal.carry_out(survey, result) returned _
 
-  draft = choose_repairs(survey.net, named, max_split)
+  draft = draft_plan(survey.net, named, max_split)
   _ = rehearsal.carry_out(survey, draft) catch fault { panic("the plan is wrong: {fault.name}") }
   draft
 }
 
-fn choose_repairs(net: Network, named: Set<ApartmentId>, max_split: Nat) -> Plan {
-  var wiring = Wiring(net), repairs = List<Repair>()
-  spared = wiring.reached_once_mended(wiring.street)
+// Nothing is held back for an apartment that isn't named, unless the plan would then strand one
+// that mending every break would have served. Only the whole plan tells, since a later repair may
+// give it another path.
+fn draft_plan(net: Network, named: Set<ApartmentId>, max_split: Nat) -> Plan {
+  start = Wiring(net)
+  spared = start.reached_once_mended(start.street)
+  (unsparing, after) = choose_repairs(start, named, Set(), max_split)
+  if after.reached_once_mended(after.street).has_all(spared) { return unsparing }
+  choose_repairs(start, named, spared, max_split).0
+}
+
+// Also returns the wiring as the plan leaves it.
+fn choose_repairs(
+  take start: Wiring,
+  named: Set<ApartmentId>,
+  spared: Set<ApartmentId>,
+  max_split: Nat,
+) -> (Plan, Wiring) {
+  var wiring = start, repairs = List<Repair>()
   loop {
     stock = Stock(wiring, named, spared)
     choice = choosing.next_repair(wiring, stock, max_split)
-      else return Plan { repairs, unserved: stock.unserved.keys() }
+      else return (Plan { repairs, unserved: stock.unserved.keys() }, wiring)
     repairs.push(Repair { serves: choice.serves, steps: lay_path(edit wiring, choice.path) })
   }
 }

@@ -148,7 +148,7 @@ test "an apartment that's waiting for a break to be mended keeps its path, thoug
   expect plan_beside_a_break(in_hall, in_attic, "broken red.2") == ["No repair found for A"]
 }
 
-test "it keeps no fiber that mending wouldn't light" {
+test "such an apartment keeps no fiber that mending wouldn't light" {
   expect plan_beside_a_break("splice S.1 to up.1.1", "splice up.1.1-2 to b.1.1-2") == [
     "Repair 1 serves A",
     "in hall: splice S.2 to up.red.2",
@@ -157,7 +157,7 @@ test "it keeps no fiber that mending wouldn't light" {
   ]
 }
 
-test "of two such paths, it keeps whichever the repair doesn't need" {
+test "of two such paths, an apartment keeps whichever the repair doesn't need" {
   (broken, taken) = each((1, 2), (2, 1))
   expect plan_beside_a_break(
     "splice S.1-2 to up.1.1-2",
@@ -183,5 +183,28 @@ test "a repair doesn't take from both paths, though that would go through a spli
     "Repair 1 serves A",
     "in attic: cut up.red.2 from b.white.2",
     "in attic: splice up.red.2 to a.white.1",
+  ]
+}
+
+test "such an apartment's only path may be taken if a later repair gives it another" {
+  net = helpers.network_of("""
+    cable street from incoming to hall; tube blue 1
+    cable a from hall to apartment A; tube white 1
+    cable b from hall to apartment B; tube white 2; broken white.1-2
+    cable c from hall to apartment C; tube white 1
+    cable up from hall to attic; tube red 1
+    enclosure hall; splitter S 1:2; splitter T 1:2; splice street.1.1 to S.in
+    splice S.1 to b.1.1; splice S.2 to up.1.1; splice T.1 to b.1.2; splice T.2 to c.1.1
+    enclosure attic
+    """)
+  named = helpers.apartments_named(net, ["A", "C"])
+  expect report.describe_plan(net, named, plan(Survey(net), named, Nat.from_u64(64))).lines() == [
+    "Repair 1 serves A",
+    "  in hall: cut S.1 from b.white.1",
+    "  in hall: splice S.1 to a.white.1",
+    "Repair 2 serves C",
+    "  in hall: cut S.2 from up.red.1",
+    "  in hall: splice S.2 to T.in",
+    "2 of 3 apartments would be served",
   ]
 }
