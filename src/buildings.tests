@@ -265,3 +265,50 @@ fn lead_a_drop_back(edit building: Building, edit rng: Rng) {
     fiber = building.mate(place, entry) else return
   }
 }
+
+// A building whose apartments were served, often by several paths, until most of those were broken.
+// A repair then has little to take that nobody is waiting on.
+pub fn snapped(seed: u64) -> Building {
+  var rng = random.new(seed)
+  enclosures = List.filled_by(rng.between(2, 3), at => "box-{at + 1}")
+  var routes: List<(Text, Text, Int)> = [("incoming", "box-1", rng.between(1, 2))]
+  for at in 1..enclosures.size {
+    routes.push((enclosures[at - 1], enclosures[at], rng.between(2, 4)))
+  }
+
+  for door in doors[..rng.between(2, 4)] {
+    routes.push((pick(edit rng, enclosures[1..]), "apartment {door}", rng.between(1, 3)))
+  }
+
+  var building = Building { enclosures, pieces: [] }
+  for at, (from, to, size) in routes {
+    tube = Tube { color: "red", coats: color_code[..size] }
+    building.pieces.push(Piece { name: "c{at}", from, to, tubes: [tube] })
+  }
+
+  building.pieces.push(Piece { name: "S", from: "box-1", to: "box-1", outputs: rng.between(2, 4) })
+  building.splice_if_free("box-1", "c0.1.1", "S.in")
+  for place in enclosures { lead_light_away(edit building, edit rng, place) }
+  if rng.chance(0.3) { fill_a_dark_splitter(edit building, edit rng) }
+  for beam in building.lit_beams() {
+    fibers = beam.exits[1..].map(exit => exit.fiber).filter(fiber => fiber.starts_with("c"))
+    if rng.chance(0.9) { building.broken.push(pick(edit rng, fibers)) }
+  }
+
+  building
+}
+
+// Splices each lit end here to a cable that starts here, mostly to the one that's listed first.
+fn lead_light_away(edit building: Building, edit rng: Rng, place: Str) {
+  var lit = building.lit_exits().keys().filter(exit => exit.place == place)
+  rng.shuffle(edit lit)
+  for exit in lit {
+    free = building.pieces
+      .filter(piece => piece.from == place and not piece.is_splitter())
+      .flat_map(piece => piece.fibers())
+      .filter(fiber => building.mate(place, fiber) is none)
+    if rng.choice(free.first_items(4)) is some(onward) {
+      building.splice_if_free(place, exit.fiber, onward)
+    }
+  }
+}

@@ -47,6 +47,22 @@ test "the first small buildings have every kind of repair" {
   expect printed.lines().any(line => line.starts_with("Repair") and line.count(",") == 2)
 }
 
+test "where apartments are waiting on breaks, the plan is the model's" (seed: u64) {
+  building = buildings.snapped(seed)
+  _ = compare(building, some_apartments(building, seed), 64)
+}
+
+test "in many of the first such buildings, a plan has to spare someone" {
+  set_time_limit(120s)
+  sparing = List.filled_by(100, seed => u64(seed)).count(seed => {
+    building = buildings.snapped(seed)
+    named = some_apartments(building, seed)
+    compare(building, named, 64) != plan_model.plan_sparing(building, named, [], 64).0
+  })
+
+  expect sparing >= 10
+}
+
 // Follows the printed plan on the model, as the caretaker would, without asking how it was chosen.
 fn follow(start: Building, named: [Text], max_split: Int) {
   var building = copy start
@@ -87,7 +103,7 @@ test "in any building, following the plan does what it says and harms nobody" (
   seed: u64,
   limit: Limit?,
 ) {
-  for building in [buildings.generated(seed), buildings.cramped(seed)] {
+  for building in [buildings.generated(seed), buildings.cramped(seed), buildings.snapped(seed)] {
     follow(building, building.apartments(), limit else 64)
     follow(building, some_apartments(building, seed), limit else 64)
   }
