@@ -1,9 +1,14 @@
 import ./helpers { apartments_named, network_of, tip_names }
 
-fn chosen(lines: Str, max_split: u64 = 64, named: [Text] = ["A", "B", "C"]) -> Text {
+fn chosen(
+  lines: Str,
+  max_split: u64 = 64,
+  named: [Text] = ["A", "B", "C"],
+  spared: [Text] = [],
+) -> Text {
   net = network_of(lines)
   wiring = Wiring(net)
-  stock = Stock(wiring, apartments_named(net, named))
+  stock = Stock(wiring, apartments_named(net, named), apartments_named(net, spared))
   choice = next_repair(wiring, stock, Nat.from_u64(max_split)) else return "none"
   names = choice.serves.map(id => net.apartments[id].name).join("")
   "{names}: {tip_names(net, wiring, choice.path)}"
@@ -108,4 +113,34 @@ test "a splitter whose feed would be the best route may still beat the others wi
 test "a splitter that's dark is no source" {
   expect chosen("cable a from hall to apartment A; tube white 1; enclosure hall; splitter S 1:2")
     == "none"
+}
+
+// Mending would serve B by S.1 and up.red.1, and by road.blue.1 and up.red.2. For A, the first
+// output and the first whole riser fiber are as good as any, but they'd take from both.
+fn chosen_beside_lifelines(in_attic: Str, spared: [Text]) -> Text {
+  building = """
+    cable street from incoming to hall; tube blue 1
+    cable road from incoming to hall; tube blue 1; broken blue.1
+    cable up from hall to attic; tube red 4; broken red.1
+    cable a from attic to apartment A; tube white 1
+    cable b from attic to apartment B; tube white 3; broken white.1-3
+    cable c from incoming to apartment C; tube white 1; broken white.1
+    enclosure hall; splitter S 1:3; splice street.1.1 to S.in; splice S.1 to up.1.1
+    splice road.1.1 to up.1.2; splice S.2 to S.3; splice up.1.3 to up.1.4
+    enclosure attic; splice up.1.3 to up.1.4; splice up.1.1-2 to b.1.{each("1-2", "2-1")}; {in_attic}
+    """
+  chosen(building, named: ["A"], spared: spared)
+}
+
+test "takes the best of the routes that leave a spared apartment a lifeline" {
+  expect chosen_beside_lifelines("", ["B", "C"]) == "A: a.white.1 up.red.2 S.2"
+}
+
+test "an apartment that isn't spared keeps no lifeline" {
+  expect chosen_beside_lifelines("", ["C"]) == "A: a.white.1 up.red.2 S.1"
+}
+
+test "may take from every lifeline if the new path will be another" {
+  in_attic = "splitter T 1:2; splice T.1 to a.1.1; splice T.2 to b.1.3"
+  expect chosen_beside_lifelines(in_attic, ["B", "C"]) == "A: a.white.1 T.1 up.red.2 street.blue.1"
 }

@@ -13,10 +13,13 @@ pub data Plan { repairs: List<Repair>, unserved: List<ApartmentId> }
 
 // Repairs are made only for the named apartments, but `serves` and `unserved` cover them all.
 pub fn plan(survey: Survey, named: Set<ApartmentId>, max_split: Nat) -> Plan {
-  claim rehearsal.carry_out(survey, result) returned _
+  claim rehearsal.carry_out(survey, named, result) returned _
 
   draft = draft_plan(survey.net, named, max_split)
-  _ = rehearsal.carry_out(survey, draft) catch fault { panic("the plan is wrong: {fault.name}") }
+  _ = rehearsal.carry_out(survey, named, draft) catch fault {
+    panic("the plan is wrong: {fault.name}")
+  }
+
   draft
 }
 

@@ -12,11 +12,18 @@ pub type Fault =
   | interrupts_service
   | misstates_who_is_served
   | strands_an_apartment
+  | serves_nobody_named
 
 type Rehearsal { net: Network, in_use: Set<End> }
 
 // Returns the network as the plan leaves it.
-pub fn carry_out(before: Survey, plan: Plan) -> Network {
+pub fn carry_out(before: Survey, named: Set<ApartmentId>, plan: Plan) -> Network {
+  claim if succeeds {
+    every repair in plan.repairs {
+      any id in repair.serves { named.has(id) }
+    }
+  }
+
   claim if succeeds {
     every id: ApartmentId {
       if Int(id) < before.net.apartments.size {
@@ -50,6 +57,10 @@ pub fn carry_out(before: Survey, plan: Plan) -> Network {
     if mended_before.is_served(id) and not mended_after.is_served(id) {
       fail Fault.strands_an_apartment
     }
+  }
+
+  if not plan.repairs.all(repair => repair.serves.any(id => named.has(id))) {
+    fail Fault.serves_nobody_named
   }
 
   after.net

@@ -3,7 +3,7 @@ import ./planning { Repair }
 
 // A is served, and C would be if its drop were mended. A repair is who it serves and then its
 // steps.
-fn rehearse(repairs: [Str], unserved: Str) {
+fn rehearse(repairs: [Str], unserved: Str, named: Str = "A B C") {
   net = box_with("""
     splice street.1.1 to S.in; splice S.1 to a.1.1; splice S.2 to c.1.1
     cable c from box to apartment C; tube red 1; broken red.1
@@ -16,7 +16,7 @@ fn rehearse(repairs: [Str], unserved: Str) {
     unserved: apartments(net, unserved),
   }
 
-  _ = carry_out(Survey(net), plan)
+  _ = carry_out(Survey(net), Set.of(apartments(net, named)), plan)
 }
 
 fn apartments(net: Network, names: Str) -> List<ApartmentId> {
@@ -59,4 +59,10 @@ test "a plan has to say who's served, and by which repair" {
 
 test "an apartment that's waiting for a break to be mended keeps its path" {
   expect rehearse(["B, cut S.2 c.red.1, splice S.2 b.white.1"], "C") fails :strands_an_apartment
+}
+
+test "each repair has to serve a named apartment" {
+  expect rehearse(["B, {serve_b}"], "C", "B") succeeds
+  expect rehearse(["B, {serve_b}"], "C", "A C") fails :serves_nobody_named
+  expect rehearse(["B, {serve_b}", ", splice S.4 b.white.2"], "C") fails :serves_nobody_named
 }
