@@ -45,3 +45,13 @@ grep -v '^splice S\.' tower.txt > loose.txt
 "$PROGRAM" loose.txt -o sheets --plan > plan
 test "$(tail -n 1 plan)" = '4,608 of 4,608 apartments would be served'
 test "$(tail -n 2 plan | head -n 1)" = '  in floor-144: splice S.32 to drop-144-32.white.1'
+
+# Naming them all gives the same plan.
+names=$(awk '$1 == "cable" && $6 == "apartment" { print $7 }' tower.txt | paste -s -d , -)
+"$PROGRAM" loose.txt -o sheets --plan --only "$names" > named
+cmp plan named
+
+# With every drop broken, each output is the only path of its apartment, so 144-32 takes its own.
+"$PROGRAM" broken.txt -o sheets --plan --only 144-32 > plan
+test "$(tail -n 1 plan)" = '1 of 4,608 apartments would be served'
+test "$(tail -n 2 plan | head -n 1)" = '  in floor-144: splice S.32 to drop-144-32.white.2'
