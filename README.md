@@ -60,6 +60,20 @@ A plan has limits. It mends no break, and brings no idle splitter into use: a da
 it already leads to an unserved apartment. And since it chooses one repair at a time, it may not serve
 the most apartments that could be served.
 
+### Planning for some apartments
+
+`--plan --only 2B,3C` makes repairs only for the apartments that have ordered service. Names match as
+they do in the listing, in any order, and the option can be given again. A name that's empty or
+unknown is a wrong option, so nothing is saved.
+
+- Only named apartments count as "newly served" in choosing, and only they are listed under "No repair
+  found". A repair still lists everyone that it serves, and the last line counts the whole building.
+- A repair may take a fiber or output that leads to an unserved apartment that isn't named.
+- But an apartment that would be served once every break was mended still would be, named or not. If
+  the plan would take that away, it's made again, with each repair leaving every such apartment a
+  path. That takes about twice as long. It can take far longer if twenty or more separate routes would
+  each take from both paths of another such apartment, since each of those doubles the search.
+
 ## The listing
 
 ```
@@ -136,7 +150,9 @@ network as it was read, and stop before anything is drawn or printed.
   that fiber's own use and splice.
 - No plan is made without passing the check under "What's checked as it runs". In the network that
   the check ends with, the unserved apartments are just those that the plan says, and each one that
-  would be served once every break was mended still would be. That every plan passes is only tested.
+  would be served once every break was mended still would be. Each repair lists a named apartment
+  among those that it serves. That every plan passes is only tested, and so is finding the apartments
+  that `--only` names.
 
 The compiler also checks that the program changes files only by making folders and saving sheets.
 That it saves under just the listed enclosures' names is only tested.
@@ -164,6 +180,8 @@ Which repairs a plan chooses, what they take, the limit on splitting and the pri
 tested. In small generated buildings, the whole plan is compared with that of a model which tries every
 path. In larger ones, the model follows the printed steps, to see that each can be done, that none
 darkens a path that was lit when its repair began, and that each repair serves just whom it says.
+Both are done for all the apartments and for some of them, and in buildings where most are waiting on
+breaks. Leaving `--only` out is planned as naming them all, and examples compare the two.
 
 Other tests try 225 spellings of apartments' names, to see which match, and generated leftovers in the
 output folder, to see which are named and that none is changed.
@@ -185,6 +203,7 @@ Each plan is carried out on a copy of the network before it's printed, and a pan
 - Each cut is of a splice that's there, and each splice is of two free ends.
 - No cut touches a path of an apartment that was served at the start, or that an earlier repair says
   it serves.
-- The apartments that a repair names are unserved before it and served after it, and nobody else is
+- The apartments that a repair lists are unserved before it and served after it, and nobody else is
   newly served at the end.
+- Each repair serves a named apartment. Without `--only`, they all count as named.
 - Each apartment that would be served once every break was mended still would be.
