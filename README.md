@@ -123,36 +123,43 @@ The colors are blue, orange, green, brown, slate (gray, grey), white, red, black
 
 ## What's proved
 
-These hold for every network, in any run that doesn't stop with a panic. The proofs start from the
-network as it was read, and stop before anything is drawn or printed.
+These hold for every building, in any run that doesn't stop with a panic. They're about what the
+program works out, so "counts as" doesn't cover the words on a sheet. Reading the listing, drawing the
+sheets and printing the report are only tested.
 
 - No fiber end is spliced twice, and two free ends in one enclosure can always be joined.
 - An apartment counts as served if, and only if, an unbroken path joins one of its fibers to the
   incoming line.
 - A fiber counts as serving all the apartments whose unbroken paths it's on, and no others. So one
   that's in use never counts as spare, unused, cut off, dark or broken.
-- A fiber that would serve an apartment once every break was mended never counts as unused or spare,
-  and if it counts as cut off, it names that apartment. For a splitter's leg, this takes it that the
-  leg is spliced only in its own enclosure, which is only tested.
-- A fiber that counts as a spare isn't broken, and has no splice at either end. If it's a splitter's
-  input, none of that splitter's legs is spliced. Any such fiber that serves nobody counts as a spare.
+- A fiber that would serve an apartment once every break was mended never counts as unused or spare.
+  If it counts as cut off, that apartment is among those it names. For a splitter's leg, the proof
+  assumes that the leg is spliced only in its own enclosure.
+- A fiber counts as a spare just if it serves nobody, isn't broken and has no splice at either end.
+  For a splitter's input, none of that splitter's legs may be spliced either.
 - Among fibers that serve nobody, just those listed as broken count as broken.
-- If a cable between two enclosures has light going just one way, it counts as bringing light to the
-  enclosure where that comes out, and not to the other. No cable counts as bringing light from an
-  apartment. The direction of a dark cable, or one that's lit both ways, is only tested.
-- Of the traces that the report chooses from, it takes the first that reaches the line, or else a
-  longest. That it's given the apartment's own traces, in order, is only tested.
-- An enclosure's bands and single splices hold each splice of its cables and splitters once, and no
-  other. Which cables and splitters it has comes from reading the listing, which is only tested.
-- A band holds only consecutive fibers joined in matching order, and ends only where the next splice
-  that was found doesn't follow on. That this makes it as long as it can be is only tested.
-- When a tube is laid out, each of its fibers gets one row, in numbered order from the top down, with
-  that fiber's own use and splice.
-- No plan is made without passing the check under "What's checked as it runs". In the network that
-  the check ends with, the unserved apartments are just those that the plan says, and each one that
-  would be served once every break was mended still would be. Each repair lists a named apartment
-  among those that it serves. That every plan passes is only tested, and so is finding the apartments
-  that `--only` names.
+- If a cable between two enclosures carries light just one way, it counts as bringing light in where
+  that comes out, and not at its other end. No cable counts as bringing light from an apartment. The
+  direction of a dark cable, or one that's lit both ways, is only tested.
+- The report picks an apartment's first path that reaches the line, or else a longest. Only the
+  picking is proved. That it picks among that apartment's own paths, in order, is only tested.
+- Each splice of an enclosure's cables and splitters is in just one band, or stands alone, and no
+  splice is made up.
+- A band holds only consecutive fibers joined in matching order. That it's as long as it can be is
+  only tested.
+- Each fiber of a tube gets one row, in numbered order from the top down, with its own use and splice.
+  That every tube is on its sheet is only tested.
+
+**Plans aren't proved to be right.** Each one is checked before it's printed, as "What's checked as it
+runs" describes. It's proved that no plan skips that check, and that the check refuses a plan which:
+
+- is wrong about who's left unserved,
+- takes away the last path of an apartment that would be served once every break was mended, or
+- has a repair that lists no named apartment.
+
+The first two are judged on the check's own copy of the building. That it carries out every step on
+that copy is only tested. So is the rest of the check, including that nobody's service is interrupted.
+It's also only tested that every plan passes, and that `--only` finds the right apartments.
 
 The compiler also checks that the program changes files only by making folders and saving sheets.
 That it saves under just the listed enclosures' names is only tested.
