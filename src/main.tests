@@ -743,3 +743,80 @@ test "a dark fiber isn't held back for an apartment that isn't named" with scena
     expect run_on(last_riser_fiber, "--plan --only 2C") == CommandResult { stdout }
   })
 }
+
+const idle_landing = """
+  cable street from incoming to hall; tube blue 1
+  cable riser from hall to landing; tube blue 1
+  cable drop-1A from hall to apartment 1A; tube white 1
+  cable drop-2A from landing to apartment 2A; tube white 1
+  cable drop-2B from landing to apartment 2B; tube white 1
+  enclosure hall; splice street.blue.1 to riser.blue.1
+  enclosure landing; splitter S1 1:8; splice riser.blue.1 to S1.in
+  """
+
+test "a repair that puts out no lit splitter comes before one that does" with scenarios {
+  with_tool(() => {
+    stdout = """
+      1A  NOT SERVED  drop-1A.white.1, which isn't spliced in hall
+      2A  NOT SERVED  drop-2A.white.1, which isn't spliced in landing
+      2B  NOT SERVED  drop-2B.white.1, which isn't spliced in landing
+      0 of 3 apartments served
+
+      Repair 1 serves 2A
+        in landing: splice S1.1 to drop-2A.white.1
+      Repair 2 serves 2B
+        in landing: splice S1.2 to drop-2B.white.1
+      No repair found for 1A
+      2 of 3 apartments would be served
+
+      """
+    expect run_on(idle_landing, "--plan") == CommandResult { stdout }
+  })
+}
+
+test "a repair says which splitter it puts out" with scenarios {
+  with_tool(() => {
+    stdout = """
+      1A  NOT SERVED  drop-1A.white.1, which isn't spliced in hall
+      2A  NOT SERVED  drop-2A.white.1, which isn't spliced in landing
+      2B  NOT SERVED  drop-2B.white.1, which isn't spliced in landing
+      0 of 3 apartments served
+
+      Repair 1 serves 1A
+        in hall: cut street.blue.1 from riser.blue.1
+        in hall: splice street.blue.1 to drop-1A.white.1
+        in landing: S1 goes dark
+      1 of 3 apartments would be served
+
+      """
+    expect run_on(idle_landing, "--plan --only 1A") == CommandResult { stdout }
+  })
+}
+
+test "serving more comes first, and the splitters that go dark are in the listing's order"
+    with scenarios {
+  with_tool(() => {
+    lines = """
+      cable street from incoming to hall; tube blue 1
+      cable drop-1A from hall to apartment 1A; tube white 1
+      cable drop-1B from hall to apartment 1B; tube white 1
+      enclosure hall; splitter S1 1:2; splitter S2 1:4; splitter S3 1:32
+      splice street.blue.1 to S2.in; splice S2.1 to S1.in
+      splice S3.1 to drop-1A.white.1; splice S3.2 to drop-1B.white.1
+      """
+    stdout = """
+      1A  NOT SERVED  drop-1A.white.1 < S3.1, whose splitter's input isn't spliced in hall
+      1B  NOT SERVED  drop-1B.white.1 < S3.2, whose splitter's input isn't spliced in hall
+      0 of 2 apartments served
+
+      Repair 1 serves 1A, 1B
+        in hall: cut street.blue.1 from S2.in
+        in hall: splice street.blue.1 to S3.in
+        in hall: S1 goes dark
+        in hall: S2 goes dark
+      2 of 2 apartments would be served
+
+      """
+    expect run_on(lines, "--plan") == CommandResult { stdout }
+  })
+}
