@@ -171,6 +171,15 @@ pub fn Building.lit_exits(self) -> Set<Exit> {
   lit
 }
 
+// In the listing's order.
+pub fn Building.lit_splitters(self) -> List<Piece> {
+  lit = @lit_exits()
+  @enclosures.flat_map(place => @pieces.filter(piece => lit.has(Exit {
+    fiber: "{piece.name}.1",
+    place,
+  })))
+}
+
 // The unbroken paths from the incoming line to an apartment.
 pub fn Building.lit_beams(self) -> List<Beam> {
   @fibers_in("incoming")

@@ -1,5 +1,5 @@
 // Plans as the ticket words it: by listing every new path, and trying each on the model's building.
-import ./model { Beam, Building, Exit }
+import ./model { Beam, Building, Exit, Piece }
 
 // Its exits go from the apartment toward the line, and the first `kept` of them are the kept part.
 data Path { exits: List<Exit>, kept: Size }
@@ -7,6 +7,7 @@ data Path { exits: List<Exit>, kept: Size }
 // The preferences are in order, down to `fibers`. No two different repairs tie in them.
 data Trial {
   fewer_served: Int = 0,
+  puts_out_a_splitter: Bool,
   apartment: Int,
   has_no_splitter: Bool,
   splices: Int,
@@ -62,10 +63,21 @@ pub fn plan_sparing(
     }
 
     steps = lay(edit building, path)
+    lines = steps + warnings(before.building, building)
     number += 1
     names = building.served().filter(name => unserved.has(name))
-    text += "Repair {number} serves {names.join(", ")}\n{steps.map(step => "  {step}\n").join("")}"
+    text += "Repair {number} serves {names.join(", ")}\n{lines.map(line => "  {line}\n").join("")}"
   }
+}
+
+// What has to follow the steps of a repair that makes this change.
+pub fn warnings(before: Building, after: Building) -> List<Text> {
+  put_out(before, after).map(splitter => "in {splitter.from}: {splitter.name} goes dark")
+}
+
+fn put_out(before: Building, after: Building) -> List<Piece> {
+  still_lit = after.lit_splitters()
+  before.lit_splitters().filter(splitter => not still_lit.has(splitter))
 }
 
 // The best repair for each kept part.
@@ -125,15 +137,17 @@ fn paths_from(building: Building, so_far: Path, barred: Set<Text>, lit: Set<Exit
   paths
 }
 
-fn trial(take building: Building, path: Path, apartment: Int) -> Trial {
+fn trial(building: Building, path: Path, apartment: Int) -> Trial {
   fibers = path.exits.map(exit => {
     piece = building.piece_of(exit.fiber)
     listed = building.pieces.find(piece) else panic("it's the building's")
     (piece.is_splitter(), listed, piece.fibers().find(exit.fiber) else panic("it's the piece's"))
   })
 
-  steps = lay(edit building, path)
+  var after = copy building
+  steps = lay(edit after, path)
   Trial {
+    puts_out_a_splitter: not put_out(building, after).is_empty(),
     apartment,
     has_no_splitter: not fibers.any(fiber => fiber.0),
     splices: steps.count(step => step.contains(": splice ")),

@@ -41,7 +41,7 @@ test "the first small buildings have every kind of repair" {
       compare(building, building.apartments(), 2 + seed % 9)
     })
     .join("")
-  expect ["Repair 4 ", ": cut S", ".in from ", ".in\n", "No repair"].filter(
+  expect ["Repair 4 ", ": cut S", ".in from ", ".in\n", "goes dark", "No repair"].filter(
     kind => not printed.contains(kind)
   ) == []
   expect printed.lines().any(line => line.starts_with("Repair") and line.count(",") == 2)
@@ -69,12 +69,16 @@ fn follow(start: Building, named: [Text], max_split: Int) {
   printed = printed_plan(start, named, max_split)
   for repair in printed.split_text("Repair ").list()[1..] {
     lines = repair.lines()
-    (lit, served) = (building.lit_beams(), building.served())
-    for line in lines.filter(each => each.starts_with("  in ")) {
+    before = copy building
+    (lit, served) = (before.lit_beams(), before.served())
+    body = lines.filter_map(line => "{try line.strip_prefix("  ")}")
+    step_count = body.count(line => line.contains(": cut ") or line.contains(": splice "))
+    for line in body[..step_count] {
       take_step(edit building, line)
       expect Set.of(building.lit_beams()).has_all(Set.of(lit))
     }
 
+    expect body[step_count..] == plan_model.warnings(before, building)
     names = building.served().filter(name => not served.has(name))
     expect lines[0].cut(' ').1 == "serves {names.join(", ")}"
     expect names.any(name => named.has(name))
