@@ -127,7 +127,7 @@ fn Reader.add_splitter(edit self, enclosure: EnclosureId, line: Line) {
     fail line.mistake("there's already a splitter named {name} here")
   }
 
-  @network.splitters.push(Splitter { name, outputs })
+  @network.splitters.push(Splitter { name, outputs, enclosure })
   id = SplitterId.at(@network.splitters, @network.splitters.size - 1)
   @splitters[key] = id
   @network.enclosures[enclosure].parts.push(:splitter(id))

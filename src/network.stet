@@ -23,7 +23,7 @@ pub type Part = cable(CableId) | splitter(SplitterId)
 
 pub data Tube { color: Color, coats: List<Coat> }
 pub data Cable { name: Text, from: Place, to: Place, tubes: List<Tube> }
-pub data Splitter { name: Text, outputs: Size }
+pub data Splitter { name: Text, outputs: Size, enclosure: EnclosureId }
 pub data Enclosure { name: Text, location: Text, parts: List<Part> = [] }
 pub data Apartment { name: Text }
 
@@ -124,7 +124,7 @@ fn Network.fibers_in(self, group: Group) -> List<Fiber> {
 }
 
 test "a splitter's fibers are its input and then its outputs" {
-  network = Network { splitters: [Splitter { name: "S", outputs: 2 }] }
+  network = Network { splitters: [Splitter { name: "S", outputs: 2, enclosure: EnclosureId(0) }] }
   id = SplitterId.at(network.splitters, 0)
   expect network.fibers(:splitter(id)) == [
     Fiber { group: :input(id), number: 1 },

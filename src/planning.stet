@@ -1,14 +1,14 @@
 // Plans the cuts and splices that would serve the unserved apartments, a repair at a time.
 import big { Nat }
 import ./choosing
-import ./network { ApartmentId, End, Network }
+import ./network { ApartmentId, End, Network, SplitterId }
 import ./rehearsal
 import ./stock { Stock }
 import ./survey { Survey }
 import ./wiring { TipId, Wiring }
 
 pub type Step = cut(End, End) | splice(End, End)
-pub data Repair { serves: List<ApartmentId>, steps: List<Step> }
+pub data Repair { serves: List<ApartmentId>, steps: List<Step>, puts_out: List<SplitterId> = [] }
 pub data Plan { repairs: List<Repair>, unserved: List<ApartmentId> }
 
 // Repairs are made only for the named apartments, but `serves` and `unserved` cover them all.

@@ -1,16 +1,17 @@
 // Carries out a plan on a copy of the network before anyone sees it. This shares nothing with the
 // search, so that a slip there can't have the caretaker cut someone off.
 import ./leads { joins_to_line }
-import ./network { ApartmentId, End, Network }
+import ./network { ApartmentId, End, Fiber, Network, SplitterId }
 import ./planning { Plan, Step }
 import ./survey { Survey }
-import ./tracing { reaches_line }
+import ./tracing { has_light, is_lit, reaches_line }
 
 pub type Fault =
   | cuts_no_splice
   | splices_twice
   | interrupts_service
   | misstates_who_is_served
+  | misstates_what_goes_dark
   | strands_an_apartment
   | serves_nobody_named
 
@@ -33,6 +34,16 @@ pub fn carry_out(before: Survey, named: Set<ApartmentId>, plan: Plan) -> Network
     }
   }
 
+  claim if succeeds {
+    every id: SplitterId {
+      if Int(id) < before.net.splitters.size
+          and is_lit(before.net, first_output(before.net, id))
+          and not is_lit(result, first_output(before.net, id)) {
+        any repair in plan.repairs { repair.puts_out.has(id) }
+      }
+    }
+  }
+
   var rehearsal = Rehearsal { net: before.net, in_use: Set() }, served = Set<ApartmentId>()
   for id: ApartmentId, _ in before.net.apartments {
     if rehearsal.protect(before, id) { served.add(id) }
@@ -40,7 +51,10 @@ pub fn carry_out(before: Survey, named: Set<ApartmentId>, plan: Plan) -> Network
 
   for repair in plan.repairs {
     if repair.serves.any(id => rehearsal.protect(before, id)) { fail Fault.misstates_who_is_served }
+    outputs = repair.puts_out.map(id => first_output(before.net, id))
+    if not outputs.all(end => has_light(rehearsal.net, end)) { fail Fault.misstates_what_goes_dark }
     for step in repair.steps { rehearsal.take_step(step) }
+    if outputs.any(end => has_light(rehearsal.net, end)) { fail Fault.misstates_what_goes_dark }
     for id in repair.serves {
       if not rehearsal.protect(before, id) { fail Fault.misstates_who_is_served }
       served.add(id)
@@ -59,6 +73,15 @@ pub fn carry_out(before: Survey, named: Set<ApartmentId>, plan: Plan) -> Network
     }
   }
 
+  for id: SplitterId, _ in before.net.splitters {
+    output = first_output(before.net, id)
+    if has_light(before.net, output)
+        and not has_light(after.net, output)
+        and not plan.repairs.any(repair => repair.puts_out.has(id)) {
+      fail Fault.misstates_what_goes_dark
+    }
+  }
+
   if not plan.repairs.all(repair => repair.serves.any(id => named.has(id))) {
     fail Fault.serves_nobody_named
   }
@@ -68,6 +91,14 @@ pub fn carry_out(before: Survey, named: Set<ApartmentId>, plan: Plan) -> Network
 
 spec fn is_served(net: Network, apartment: ApartmentId) -> Bool {
   any path: List<End> { joins_to_line(net, path, apartment) }
+}
+
+// A splitter's outputs are all lit, or all dark.
+fn first_output(net: Network, id: SplitterId) -> End {
+  End {
+    fiber: Fiber { group: :outputs(id), number: 1 },
+    place: :enclosure(net.splitters[id].enclosure),
+  }
 }
 
 // Marks the apartment's paths to the line as in use, and returns whether it has any.

@@ -66,3 +66,25 @@ test "each repair has to serve a named apartment" {
   expect rehearse(["B, {serve_b}"], "C", "A C") fails :serves_nobody_named
   expect rehearse(["B, {serve_b}", ", splice S.4 b.white.2"], "C") fails :serves_nobody_named
 }
+
+// S is lit and serves nobody, and T is dark. A gets the street's fiber, or else one of S's outputs.
+fn rehearse_putting_out(steps: [Str], puts_out: [Int]) {
+  net = box_with("splice street.1.1 to S.in")
+  repair = Repair {
+    serves: apartments(net, "A"),
+    steps: steps.map(words => step(net, words)),
+    puts_out: puts_out.map(at => SplitterId(at)),
+  }
+
+  plan = Plan { repairs: [repair], unserved: apartments(net, "B") }
+  _ = carry_out(Survey(net), net.all_apartments(), plan)
+}
+
+test "a repair has to name just the splitters that it puts out" {
+  taking_the_feed = ["cut street.blue.1 S.in", "splice street.blue.1 a.white.1"]
+  expect rehearse_putting_out(taking_the_feed, [0]) succeeds
+  expect rehearse_putting_out(taking_the_feed, []) fails :misstates_what_goes_dark
+  expect rehearse_putting_out(taking_the_feed, [0, 1]) fails :misstates_what_goes_dark
+  expect rehearse_putting_out(["splice S.1 a.white.1"], []) succeeds
+  expect rehearse_putting_out(["splice S.1 a.white.1"], [0]) fails :misstates_what_goes_dark
+}

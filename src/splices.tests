@@ -1,7 +1,7 @@
-import ./network { Fiber, Network, Splitter, SplitterId }
+import ./network { EnclosureId, Fiber, Network, Splitter, SplitterId }
 
 fn output(number: Size) -> End {
-  net = Network { splitters: [Splitter { name: "S", outputs: 3 }] }
+  net = Network { splitters: [Splitter { name: "S", outputs: 3, enclosure: EnclosureId(0) }] }
   splitter = SplitterId.at(net.splitters, 0)
   End { fiber: Fiber { group: :outputs(splitter), number }, place: :nowhere }
 }
