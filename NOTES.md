@@ -25,6 +25,7 @@
 12. An apartment that would be served once every break was mended still would be after the plan.
 13. With `--only`, every repair newly serves at least one named apartment.
 14. Naming every apartment gives the same plan as leaving `--only` out.
+15. A plan names just the splitters that each repair puts out.
 
 ## Other rules
 - The first mistake that's found in a listing is reported with its line, and nothing is saved. An
@@ -68,6 +69,8 @@
   splitter that it ends at don't count.
 - A repair doesn't take a fiber that feeds the splitter whose output it takes, even if that fiber serves
   nobody, since the splitter would go dark.
+- A splitter is lit if an unbroken path brings light to its input. So one that's behind a break isn't
+  spared, and never "goes dark".
 - Where splices go round in a circle, a kept part passes each splitter once. It doesn't lead to an
   apartment by the fibers that only bring it back to itself.
 - The limit on splitting covers every path that a repair lights, even a second one to an apartment

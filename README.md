@@ -49,16 +49,24 @@ there it takes cable fibers to the incoming line, or to an output of a lit split
 Each repair is chosen in the building as the earlier ones leave it. The plan prefers, in this order:
 
 1. The most apartments newly served.
-2. The repair for the apartment that's first in the report.
-3. A path through a splitter, even one in the kept part, to a path through none.
-4. The fewest new splices.
-5. The fewest cuts.
-6. At the first fiber that differs, from the apartment on: a cable before a splitter, then the one
+2. A repair that puts out no lit splitter, to one that puts out any.
+3. The repair for the apartment that's first in the report.
+4. A path through a splitter, even one in the kept part, to a path through none.
+5. The fewest new splices.
+6. The fewest cuts.
+7. At the first fiber that differs, from the apartment on: a cable before a splitter, then the one
    listed first, then the lower tube, then the lower number.
 
 A plan has limits. It mends no break, and brings no idle splitter into use: a dark one is only lit if
 it already leads to an unserved apartment. And since it chooses one repair at a time, it may not serve
 the most apartments that could be served.
+
+### A plan's warnings
+
+A repair may take the feed of a lit splitter that serves nobody. Its steps are then followed by a line
+for each splitter that it puts out, in the listing's order:
+
+      in landing: S1 goes dark
 
 ### Planning for some apartments
 

@@ -15,18 +15,31 @@ data Candidate { has_no_splitter: Bool, route: Route, serves: List<ApartmentId> 
 Candidate is Ordered
 
 pub fn next_repair(wiring: Wiring, stock: Stock, max_split: Nat) -> Choice? {
-  for rivals in stubs.in_order(wiring, stock).chunks_by(stub => stub.rank()) {
-    best = rivals.filter_map(stub => best_for(wiring, stock, stub, max_split)).min() else continue
-    return Choice { serves: best.serves, path: best.route.path }
+  for serving_as_many in stubs.in_order(wiring, stock).chunks_by(stub => stub.named.size) {
+    for may_put_out in [false, true] {
+      for rivals in serving_as_many.chunks_by(stub => stub.rank()) {
+        best = rivals
+            .filter_map(stub => best_for(wiring, stock, stub, max_split, may_put_out))
+            .min()
+          else continue
+        return Choice { serves: best.serves, path: best.route.path }
+      }
+    }
   }
 
   none
 }
 
-fn best_for(wiring: Wiring, stock: Stock, stub: Stub, max_split: Nat) -> Candidate? {
+fn best_for(
+  wiring: Wiring,
+  stock: Stock,
+  stub: Stub,
+  max_split: Nat,
+  may_put_out: Bool,
+) -> Candidate? {
   split = stub.split(wiring)
   if split.compare(max_split) > 0 { return none }
-  takeable = stock.takeable(wiring, stub.root(wiring))
+  takeable = stock.takeable(wiring, stub.root(wiring), may_put_out)
   sources = sources_in_reach(wiring, stock, stub, takeable).filter(inlet => {
     :splitter(input) = inlet.origin else return true
     stock.splits[input].mul(split).compare(max_split) <= 0

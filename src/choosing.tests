@@ -142,5 +142,5 @@ test "an apartment that isn't spared keeps no lifeline" {
 
 test "may take from every lifeline if the new path will be another" {
   in_attic = "splitter T 1:2; splice T.1 to a.1.1; splice T.2 to b.1.3"
-  expect chosen_beside_lifelines(in_attic, ["B", "C"]) == "A: a.white.1 T.1 up.red.2 street.blue.1"
+  expect chosen_beside_lifelines(in_attic, ["B", "C"]) == "A: a.white.1 T.1 up.red.2 S.1"
 }

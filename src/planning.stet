@@ -41,13 +41,17 @@ fn choose_repairs(
   spared: Set<ApartmentId>,
   max_split: Nat,
 ) -> (Plan, Wiring) {
-  var wiring = start, repairs = List<Repair>()
-  loop {
+  var wiring = start, stock = Stock(wiring, named, spared), repairs = List<Repair>()
+  while choosing.next_repair(wiring, stock, max_split) is some(choice) {
+    lit_inputs = stock.splits.keys()
+    steps = lay_path(edit wiring, choice.path)
     stock = Stock(wiring, named, spared)
-    choice = choosing.next_repair(wiring, stock, max_split)
-      else return (Plan { repairs, unserved: stock.unserved.keys() }, wiring)
-    repairs.push(Repair { serves: choice.serves, steps: lay_path(edit wiring, choice.path) })
+    dark_inputs = lit_inputs.filter(input => not stock.splits.has(input))
+    puts_out = dark_inputs.map(input => wiring.splitter_of(input)).sorted()
+    repairs.push(Repair { serves: choice.serves, steps, puts_out })
   }
+
+  (Plan { repairs, unserved: stock.unserved.keys() }, wiring)
 }
 
 // The path starts at the apartment, but the steps start at the line.

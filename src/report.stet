@@ -56,6 +56,10 @@ pub fn describe_plan(net: Network, named: Set<ApartmentId>, plan: Plan) -> Text 
   for at, repair in plan.repairs {
     text += "Repair {at + 1} serves {names(net, repair.serves)}\n"
     for step in repair.steps { text += "  {describe_step(net, step)}\n" }
+    for id in repair.puts_out {
+      splitter = net.splitters[id]
+      text += "  in {net.enclosures[splitter.enclosure].name}: {splitter.name} goes dark\n"
+    }
   }
 
   left = plan.unserved.filter(id => named.has(id))

@@ -7,7 +7,7 @@ fn route_in(lines: Str) -> Text {
   wiring = Wiring(net)
   stock = Stock(wiring, net.all_apartments())
   stub = stubs.in_order(wiring, stock)[0]
-  takeable = stock.takeable(wiring, stub.root(wiring))
+  takeable = stock.takeable(wiring, stub.root(wiring), may_put_out: true)
   route =
     cheapest(wiring, stub, takeable, [tip_named(net, wiring, "street.blue.1")]) else return "none"
   "{route.work.splices} new, {route.work.cuts} cut: {tip_names(net, wiring, route.path)}"

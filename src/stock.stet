@@ -23,6 +23,10 @@ pub type Stock {
   waiting_count: SideTable<FiberId, Int>,
   // It's idle, and held back for nobody.
   is_free: Takeable = SideTable.new(),
+  // It brings light to a splitter, which would go dark if it were taken.
+  is_feed: SideTable<FiberId, Bool>,
+  // It's free, and isn't a feed.
+  is_harmless: Takeable = SideTable.new(),
 }
 
 // A named apartment's traces are all held back for it. Any other gets nothing, unless it's
@@ -35,6 +39,7 @@ pub fn Stock.new(
   var stock = Stock {
     is_idle: SideTable.filled(wiring.fibers, true),
     waiting_count: SideTable.filled(wiring.fibers, 0),
+    is_feed: SideTable.filled(wiring.fibers, false),
   }
 
   for tip in wiring.tips {
@@ -69,6 +74,11 @@ pub fn Stock.new(
     if lifelines.size > 1 { stock.lifelines[apartment] = lifelines }
   }
 
+  stock.is_harmless = stock.is_free
+  for at, is_feed in stock.is_feed.items {
+    if is_feed { stock.is_harmless[FiberId(at)] = false }
+  }
+
   stock
 }
 
@@ -89,6 +99,7 @@ fn Stock.note_light(edit self, wiring: Wiring) -> SideTable<ApartmentId, Bool> {
     for ray in wiring.shine_into(start, is_mended: false) {
       tip = wiring.tips[ray.tip]
       if ray.reaches_apartment { @is_idle[tip.fiber] = false }
+      if ray.feeds_splitter { @is_feed[tip.fiber] = true }
       if tip.place is :apartment(id) { is_served[id] = true }
       if tip.kind is :output(input) and not @splits.has(input) { @splits[input] = ray.split }
     }
@@ -97,8 +108,9 @@ fn Stock.note_light(edit self, wiring: Wiring) -> SideTable<ApartmentId, Bool> {
   is_served
 }
 
-// What a repair may take if its kept part goes back to `root`.
-pub fn Stock.takeable(self, wiring: Wiring, root: TipId) -> Takeable {
+// What a repair may take if its kept part goes back to `root`. It puts out a lit splitter just if
+// it takes a feed.
+pub fn Stock.takeable(self, wiring: Wiring, root: TipId, may_put_out: Bool) -> Takeable {
   onward = wiring.shine_into(root, is_mended: true).filter(ray => ray.reaches_apartment)
   var apartments = Set<ApartmentId>()
   for ray in onward {
@@ -112,9 +124,10 @@ pub fn Stock.takeable(self, wiring: Wiring, root: TipId) -> Takeable {
     for fiber in waiting.fibers { counts.increment(fiber) }
   }
 
-  var takeable = copy @is_free
+  var takeable = if may_put_out { copy @is_free } else { copy @is_harmless }
   for fiber, count in counts {
-    takeable[fiber] = @is_idle[fiber] and count == @waiting_count[fiber]
+    takeable[fiber] =
+      @is_idle[fiber] and count == @waiting_count[fiber] and (may_put_out or not @is_feed[fiber])
   }
 
   for ray in onward { takeable[ray.tip.fiber] = false }

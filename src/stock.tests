@@ -10,10 +10,11 @@ const building = """
   """
 
 // Which of the street's and the riser's fibers a repair that keeps `root` may not take.
-fn barred(root: Str, in_box: Str, in_attic: Str = "") -> Text {
+fn barred(root: Str, in_box: Str, in_attic: Str = "", may_put_out: Bool = true) -> Text {
   net = network_of("{building}; {in_box}; enclosure attic; {in_attic}")
   wiring = Wiring(net)
-  takeable = Stock(wiring, net.all_apartments()).takeable(wiring, tip_named(net, wiring, root))
+  takeable =
+    Stock(wiring, net.all_apartments()).takeable(wiring, tip_named(net, wiring, root), may_put_out)
   ["street.blue.1", "street.blue.2", "up.red.1", "up.red.2", "up.red.3", "up.red.4"]
     .filter(name => not takeable[wiring.tips[tip_named(net, wiring, name)].fiber])
     .join(" ")
@@ -47,6 +48,18 @@ test "a fiber by which the kept part leads to an apartment can't be taken" {
   // That holds though the apartment is served another way.
   expect barred("S.in", "{in_box}; splice street.1.1 to up.1.3", in_attic)
     == "street.blue.1 up.red.1 up.red.3 up.red.4"
+}
+
+test "a lit splitter's feed can be taken only by a repair that may put it out" {
+  in_box = "splice street.1.1 to up.1.1; splice up.1.2 to S.in; splice up.1.3 to T.in"
+  in_attic = "splice up.1.1 to up.1.2"
+  expect barred("a.white.1", in_box, in_attic) == "up.red.4"
+  expect barred("a.white.1", in_box, in_attic, may_put_out: false)
+    == "street.blue.1 up.red.1 up.red.2 up.red.4"
+
+  // That holds though the feed also leads to the apartment that's being repaired.
+  expect barred("b.white.1", "{in_box}; splice S.1 to b.1.2", in_attic, may_put_out: false)
+    == "street.blue.1 up.red.1 up.red.2 up.red.4"
 }
 
 test "knows who's unserved, and how far each lit splitter's light is split" {

@@ -119,6 +119,11 @@ pub fn Wiring.enclosure_of(self, tip: TipId) -> EnclosureId {
   id
 }
 
+pub fn Wiring.splitter_of(self, input: TipId) -> SplitterId {
+  :input(id) = @fibers[input.fiber].group else panic("that's a splitter's input")
+  id
+}
+
 // Where the light goes in that comes out at this tip.
 pub fn Wiring.entry(self, outlet: TipId) -> TipId {
   match outlet.kind {
@@ -145,7 +150,13 @@ pub fn Wiring.trace_back(self, start: TipId) -> List<TipId> {
 }
 
 // A tip where light comes out, and how many ways it's been split by then.
-pub data Ray { tip: TipId, split: Frozen<Nat>, source: Size?, reaches_apartment: Bool }
+pub data Ray {
+  tip: TipId,
+  split: Frozen<Nat>,
+  source: Size?,
+  reaches_apartment: Bool,
+  feeds_splitter: Bool = false,
+}
 
 // Everywhere that light would come out if it were put into this tip, in place of the tip's splice.
 pub fn Wiring.shine_into(self, start: TipId, is_mended: Bool) -> List<Ray> {
@@ -161,8 +172,10 @@ pub fn Wiring.shine_into(self, start: TipId, is_mended: Bool) -> List<Ray> {
   }
 
   for last in reverse 0..rays.size {
-    if rays[last].reaches_apartment and rays[last].source is some(source) {
-      rays[source].reaches_apartment = true
+    source = rays[last].source else continue
+    if rays[last].reaches_apartment { rays[source].reaches_apartment = true }
+    if rays[last].feeds_splitter or rays[last].tip.kind is :output(_) {
+      rays[source].feeds_splitter = true
     }
   }
 
