@@ -820,3 +820,56 @@ test "serving more comes first, and the splitters that go dark are in the listin
     expect run_on(lines, "--plan") == CommandResult { stdout }
   })
 }
+
+const deep_behind_a_break = """
+  cable street from incoming to hall; tube blue 2; broken blue.2
+  cable drop-1A from hall to apartment 1A; tube white 1
+  cable drop-1B from hall to apartment 1B; tube white 1
+  cable drop-1C from hall to apartment 1C; tube white 1; broken white.1
+  enclosure hall; splitter S1 1:16; splitter S2 1:4; splitter S3 1:16
+  splice street.blue.1 to S1.in; splice street.blue.2 to S2.in
+  splice S2.1 to drop-1A.white.1; splice S2.2 to drop-1B.white.1
+  splice S2.3 to S3.in; splice S3.1 to drop-1C.white.1
+  """
+
+test "the limit covers the new path of an apartment that's waiting for a mend" with scenarios {
+  with_tool(() => {
+    stdout = """
+      1A  NOT SERVED  drop-1A.white.1 < S2.1 < street.blue.2, which is broken
+      1B  NOT SERVED  drop-1B.white.1 < S2.2 < street.blue.2, which is broken
+      1C  NOT SERVED  drop-1C.white.1, which is broken
+      0 of 3 apartments served
+
+      Repair 1 serves 1A, 1B
+        in hall: cut street.blue.1 from S1.in
+        in hall: cut S2.in from street.blue.2
+        in hall: splice street.blue.1 to S2.in
+        in hall: S1 goes dark
+      No repair found for 1C
+      2 of 3 apartments would be served
+
+      """
+    expect run_on(deep_behind_a_break, "--plan") == CommandResult { stdout }
+    expect run_on(deep_behind_a_break, "--plan --only 1A,1B").stdout
+      == stdout.replace("No repair found for 1C\n", "")
+  })
+}
+
+test "such a path may be split just as many ways as the limit" with scenarios {
+  with_tool(() => {
+    stdout = """
+      1A  NOT SERVED  drop-1A.white.1 < S2.1 < street.blue.2, which is broken
+      1B  NOT SERVED  drop-1B.white.1 < S2.2 < street.blue.2, which is broken
+      1C  NOT SERVED  drop-1C.white.1, which is broken
+      0 of 3 apartments served
+
+      Repair 1 serves 1A, 1B
+        in hall: cut S2.in from street.blue.2
+        in hall: splice S1.1 to S2.in
+      No repair found for 1C
+      2 of 3 apartments would be served
+
+      """
+    expect run_on(deep_behind_a_break, "--plan --max-split 1024") == CommandResult { stdout }
+  })
+}
