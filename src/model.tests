@@ -188,6 +188,13 @@ pub fn Building.lit_beams(self) -> List<Beam> {
     .map(exits => Beam { exits, is_lit: true })
 }
 
+// How many ways the light is split on its way along the beam.
+pub fn Building.split_of(self, beam: Beam) -> Int {
+  var split = 1
+  for exit in beam.exits { split *= max(@piece_of(exit.fiber).outputs, 1) }
+  split
+}
+
 pub fn Building.served(self) -> List<Text> {
   lit = @lit_beams()
   @apartments().filter(name => lit.any(beam => beam.ends_in(name)))

@@ -184,12 +184,7 @@ fn Before.count_served_by(self, path: Path, max_split: Int) -> Int? {
     return none
   }
 
-  for beam in new {
-    var split = 1
-    for exit in beam.exits { split *= max(after.piece_of(exit.fiber).outputs, 1) }
-    if split > max_split { return none }
-  }
-
+  if not new_paths_split_over(@building, after, max_split).is_empty() { return none }
   mended = after.mended()
   if not Set.of(mended.served()).has_all(Set.of(@spared)) { return none }
   for taken in path.exits[path.kept..] {
@@ -203,4 +198,10 @@ fn Before.count_served_by(self, path: Path, max_split: Int) -> Int? {
   }
 
   @wanting.count(name => new.any(beam => beam.ends_in(name)))
+}
+
+// Breaks count as mended, and it doesn't matter whose the paths are.
+pub fn new_paths_split_over(before: Building, after: Building, max_split: Int) -> List<Beam> {
+  earlier = before.mended().lit_beams()
+  after.mended().lit_beams().filter(beam => not earlier.has(beam) and after.split_of(beam) > max_split)
 }

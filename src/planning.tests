@@ -63,6 +63,26 @@ test "in many of the first such buildings, a plan has to spare someone" {
   expect sparing >= 10
 }
 
+test "where splitters feed splitters, the plan is the model's" (seed: u64, limit: Limit) {
+  building = buildings.cascaded(seed)
+  _ = compare(building, building.apartments(), limit)
+  _ = compare(building, some_apartments(building, seed), limit)
+}
+
+test "in many of the first such buildings, only a path with a break is over the limit" {
+  set_time_limit(120s)
+  waiting = List.filled_by(300, seed => u64(seed)).count(seed => {
+    building = buildings.cascaded(seed)
+    named = some_apartments(building, seed)
+    _ = compare(building, named, 9)
+    unlimited = plan_model.plan_sparing(building, named, [], 1000).1
+    weak = plan_model.new_paths_split_over(building, unlimited, 9)
+    not weak.is_empty() and not unlimited.lit_beams().any(beam => weak.has(beam))
+  })
+
+  expect waiting >= 10
+}
+
 // Follows the printed plan on the model, as the caretaker would, without asking how it was chosen.
 fn follow(start: Building, named: [Text], max_split: Int) {
   var building = copy start
@@ -79,6 +99,7 @@ fn follow(start: Building, named: [Text], max_split: Int) {
     }
 
     expect body[step_count..] == plan_model.warnings(before, building)
+    expect plan_model.new_paths_split_over(before, building, max_split) == []
     names = building.served().filter(name => not served.has(name))
     expect lines[0].cut(' ').1 == "serves {names.join(", ")}"
     expect names.any(name => named.has(name))
@@ -107,7 +128,12 @@ test "in any building, following the plan does what it says and harms nobody" (
   seed: u64,
   limit: Limit?,
 ) {
-  for building in [buildings.generated(seed), buildings.cramped(seed), buildings.snapped(seed)] {
+  for building in [
+    buildings.generated(seed),
+    buildings.cramped(seed),
+    buildings.snapped(seed),
+    buildings.cascaded(seed),
+  ] {
     follow(building, building.apartments(), limit else 64)
     follow(building, some_apartments(building, seed), limit else 64)
   }
