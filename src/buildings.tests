@@ -318,10 +318,13 @@ fn lead_light_away(edit building: Building, edit rng: Rng, place: Str) {
 pub fn cascaded(seed: u64) -> Building {
   var rng = random.new(seed)
   street = Piece { name: "street", from: "incoming", to: "box", tubes: [short_tube(edit rng)] }
-  splitters = List.filled_by(
-    rng.between(3, 4),
-    n => Piece { name: "S{n}", from: "box", to: "box", outputs: rng.between(2, 3) },
-  )
+  splitters = List.filled_by(rng.between(3, 4), n => Piece {
+    name: "S{n}",
+    from: "box",
+    to: "box",
+    outputs: rng.between(2, 3),
+  })
+
   var building = Building { enclosures: ["box"], pieces: [street] + splitters }
   building.splice_if_free("box", "street.1.1", "S0.in")
   var outputs = splitters[1].fibers()[1..] + ["S0.1"]
@@ -331,16 +334,26 @@ pub fn cascaded(seed: u64) -> Building {
   }
 
   for at, door in doors[..rng.between(2, 5)] {
-    drop = Piece { name: "c{at}", from: "box", to: "apartment {door}", tubes: [short_tube(edit rng)] }
+    drop = Piece {
+      name: "c{at}",
+      from: "box",
+      to: "apartment {door}",
+      tubes: [short_tube(edit rng)],
+    }
+
     building.pieces.push(drop)
     for fiber in drop.fibers() {
       output = pick(edit rng, outputs)
       building.splice_if_free("box", output, fiber)
-      if rng.chance(if output.starts_with("S1.") { 0.1 } else { 0.7 }) { building.broken.push(fiber) }
+      if rng.chance(if output.starts_with("S1.") { 0.1 } else { 0.7 }) {
+        building.broken.push(fiber)
+      }
     }
   }
 
   building
 }
 
-fn short_tube(edit rng: Rng) -> Tube { Tube { color: "red", coats: color_code[..rng.between(1, 2)] } }
+fn short_tube(edit rng: Rng) -> Tube {
+  Tube { color: "red", coats: color_code[..rng.between(1, 2)] }
+}

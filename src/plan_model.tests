@@ -203,5 +203,7 @@ fn Before.count_served_by(self, path: Path, max_split: Int) -> Int? {
 // Breaks count as mended, and it doesn't matter whose the paths are.
 pub fn new_paths_split_over(before: Building, after: Building, max_split: Int) -> List<Beam> {
   earlier = before.mended().lit_beams()
-  after.mended().lit_beams().filter(beam => not earlier.has(beam) and after.split_of(beam) > max_split)
+  after.mended()
+    .lit_beams()
+    .filter(beam => not earlier.has(beam) and after.split_of(beam) > max_split)
 }

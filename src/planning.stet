@@ -13,10 +13,10 @@ pub data Plan { repairs: List<Repair>, unserved: List<ApartmentId> }
 
 // Repairs are made only for the named apartments, but `serves` and `unserved` cover them all.
 pub fn plan(survey: Survey, named: Set<ApartmentId>, max_split: Nat) -> Plan {
-  claim rehearsal.carry_out(survey, named, result) returned _
+  claim rehearsal.carry_out(survey, named, max_split, result) returned _
 
   draft = draft_plan(survey.net, named, max_split)
-  _ = rehearsal.carry_out(survey, named, draft) catch fault {
+  _ = rehearsal.carry_out(survey, named, max_split, draft) catch fault {
     panic("the plan is wrong: {fault.name}")
   }
 

@@ -1,7 +1,8 @@
 // Carries out a plan on a copy of the network before anyone sees it. This shares nothing with the
 // search, so that a slip there can't have the caretaker cut someone off.
+import big { Nat }
 import ./leads { joins_to_line }
-import ./network { ApartmentId, End, Fiber, Network, SplitterId }
+import ./network { ApartmentId, End, Fiber, Network, Splitter, SplitterId }
 import ./planning { Plan, Step }
 import ./survey { Survey }
 import ./tracing { has_light, is_lit, reaches_line }
@@ -12,13 +13,14 @@ pub type Fault =
   | interrupts_service
   | misstates_who_is_served
   | misstates_what_goes_dark
+  | splits_too_far
   | strands_an_apartment
   | serves_nobody_named
 
 type Rehearsal { net: Network, in_use: Set<End> }
 
 // Returns the network as the plan leaves it.
-pub fn carry_out(before: Survey, named: Set<ApartmentId>, plan: Plan) -> Network {
+pub fn carry_out(before: Survey, named: Set<ApartmentId>, max_split: Nat, plan: Plan) -> Network {
   claim if succeeds {
     every repair in plan.repairs {
       any id in repair.serves { named.has(id) }
@@ -40,6 +42,19 @@ pub fn carry_out(before: Survey, named: Set<ApartmentId>, plan: Plan) -> Network
           and is_lit(before.net, first_output(before.net, id))
           and not is_lit(result, first_output(before.net, id)) {
         any repair in plan.repairs { repair.puts_out.has(id) }
+      }
+    }
+  }
+
+  // Whoever has a new path, now or once every break is mended, gets enough light by it.
+  claim if succeeds {
+    every id: ApartmentId {
+      every path: List<End> {
+        if Int(id) < before.net.apartments.size
+            and joins_to_line(result.mended(), path, id)
+            and not joins_to_line(before.net.mended(), path, id) {
+          ways_split(result.splitters, path) <= max_split.value()
+        }
       }
     }
   }
@@ -71,6 +86,8 @@ pub fn carry_out(before: Survey, named: Set<ApartmentId>, plan: Plan) -> Network
     if mended_before.is_served(id) and not mended_after.is_served(id) {
       fail Fault.strands_an_apartment
     }
+
+    if gains_a_weak_path(mended_before, mended_after, id, max_split) { fail Fault.splits_too_far }
   }
 
   for id: SplitterId, _ in before.net.splitters {
@@ -91,6 +108,41 @@ pub fn carry_out(before: Survey, named: Set<ApartmentId>, plan: Plan) -> Network
 
 spec fn is_served(net: Network, apartment: ApartmentId) -> Bool {
   any path: List<End> { joins_to_line(net, path, apartment) }
+}
+
+fn gains_a_weak_path(before: Survey, after: Survey, id: ApartmentId, max_split: Nat) -> Bool {
+  claim result == any path: List<End> {
+    joins_to_line(after.net, path, id)
+      and not joins_to_line(before.net, path, id)
+      and ways_split(after.net.splitters, path) > max_split.value()
+  }
+
+  earlier = before.paths_to_line(id)
+  after.paths_to_line(id).any(
+    path => not earlier.has(path) and split_of(after.net.splitters, path).compare(max_split) > 0
+  )
+}
+
+spec fn ways_split(splitters: [Splitter], path: [End]) -> Int {
+  last = path.last() else return 1
+  so_far = ways_split(splitters, path[..path.size - 1])
+  :outputs(id) = last.fiber.group else return so_far
+  so_far * (splitters.get(Int(id))?.outputs else 1)
+}
+
+fn split_of(splitters: [Splitter], path: [End]) -> Nat {
+  claim result.value() == ways_split(splitters, path)
+
+  var split = Nat.from_u64(1)
+  for at, end in path {
+    invariant split.value() == ways_split(splitters, path[..at])
+
+    if end.fiber.group is :outputs(id) {
+      split = split.mul(Nat.from_u64(u64(splitters[Int(id)].outputs)))
+    }
+  }
+
+  split
 }
 
 // A splitter's outputs are all lit, or all dark.

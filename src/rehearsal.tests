@@ -3,7 +3,7 @@ import ./planning { Repair }
 
 // A is served, and C would be if its drop were mended. A repair is who it serves and then its
 // steps.
-fn rehearse(repairs: [Str], unserved: Str, named: Str = "A B C") {
+fn rehearse(repairs: [Str], unserved: Str, named: Str = "A B C", max_split: u64 = 64) {
   net = box_with("""
     splice street.1.1 to S.in; splice S.1 to a.1.1; splice S.2 to c.1.1
     cable c from box to apartment C; tube red 1; broken red.1
@@ -16,7 +16,7 @@ fn rehearse(repairs: [Str], unserved: Str, named: Str = "A B C") {
     unserved: apartments(net, unserved),
   }
 
-  _ = carry_out(Survey(net), Set.of(apartments(net, named)), plan)
+  _ = carry_out(Survey(net), Set.of(apartments(net, named)), Nat.from_u64(max_split), plan)
 }
 
 fn apartments(net: Network, names: Str) -> List<ApartmentId> {
@@ -61,6 +61,17 @@ test "an apartment that's waiting for a break to be mended keeps its path" {
   expect rehearse(["B, cut S.2 c.red.1, splice S.2 b.white.1"], "C") fails :strands_an_apartment
 }
 
+test "no new path may be split more than the limit, even one that has a break" {
+  expect rehearse([], "B C", max_split: 1) succeeds
+  expect rehearse(["B, {serve_b}"], "C", max_split: 4) succeeds
+  expect rehearse(["B, {serve_b}"], "C", max_split: 3) fails :splits_too_far
+
+  through_t =
+    "splice S.4 T.in, {each("cut S.2 c.red.1, splice T.1 c.red.1", "splice T.1 a.white.2")}"
+  expect rehearse(["B, {serve_b}, {through_t}"], "C", max_split: 8) succeeds
+  expect rehearse(["B, {serve_b}, {through_t}"], "C", max_split: 7) fails :splits_too_far
+}
+
 test "each repair has to serve a named apartment" {
   expect rehearse(["B, {serve_b}"], "C", "B") succeeds
   expect rehearse(["B, {serve_b}"], "C", "A C") fails :serves_nobody_named
@@ -77,7 +88,7 @@ fn rehearse_putting_out(steps: [Str], puts_out: [Int]) {
   }
 
   plan = Plan { repairs: [repair], unserved: apartments(net, "B") }
-  _ = carry_out(Survey(net), net.all_apartments(), plan)
+  _ = carry_out(Survey(net), net.all_apartments(), Nat.from_u64(64), plan)
 }
 
 test "a repair has to name just the splitters that it puts out" {

@@ -54,6 +54,14 @@ pub fn Survey.traces(self, apartment: ApartmentId) -> List<Trace> {
   @leads_of[apartment].map(at => @leads[at].trace)
 }
 
+pub fn Survey.paths_to_line(self, apartment: ApartmentId) -> List<List<End>> {
+  claim every path: List<End> { result.has(path) == joins_to_line(@net, path, apartment) }
+
+  @leads_of[apartment]
+    .filter(at => @leads[at].trace.stop == :incoming)
+    .map(at => @leads[at].trace.path)
+}
+
 // Whether more of the cable's fibers bring light to this place than take it away. If that's a tie,
 // as in a dark cable, it's whether an apartment's light would come by it if the path were whole.
 pub fn Survey.brings_light(self, cable: CableId, place: Place) -> Bool {
