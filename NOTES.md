@@ -26,6 +26,8 @@
 13. With `--only`, every repair newly serves at least one named apartment.
 14. Naming every apartment gives the same plan as leaving `--only` out.
 15. A plan names just the splitters that each repair puts out.
+16. No repair gives an apartment a new path that's split more than the limit, even once every break is
+    mended.
 
 ## Other rules
 - The first mistake that's found in a listing is reported with its line, and nothing is saved. An
@@ -73,8 +75,8 @@
   spared, and never "goes dark".
 - Where splices go round in a circle, a kept part passes each splitter once. It doesn't lead to an
   apartment by the fibers that only bring it back to itself.
-- The limit on splitting covers every path that a repair lights, even a second one to an apartment
-  that's served. It doesn't cover those that were lit already, or that a break keeps dark.
+- A path is new if any of its fibers differs. So a new one is held to the limit even if the path that
+  it replaces was split further.
 - In choosing a repair, the "lower tube" is the one that's listed first in its cable.
 - During a repair, "served" means served when that repair began. Steps start at the line, so one may
   send light down a taken fiber's old splice to an unserved apartment, until a later step cuts it.

@@ -43,7 +43,8 @@ there it takes cable fibers to the incoming line, or to an output of a lit split
 - It takes no fiber or output that's broken or serves anyone.
 - It takes none by which the kept part leads to an apartment, and takes one that leads to an unserved
   apartment only if the new path will lead there too. For both, breaks count as mended.
-- No path that it lights to an apartment is split more than 64 ways. A 1:16 splitter and then a 1:8
+- No new path that it gives any apartment is split more than 64 ways, counting breaks as mended. That
+  includes apartments that are served, or that `--only` doesn't name. A 1:16 splitter and then a 1:8
   split it 128 ways. `--max-split N`, with `--plan`, sets another limit, a whole number from 1 up.
 
 Each repair is chosen in the building as the earlier ones leave it. The plan prefers, in this order:

@@ -65,10 +65,11 @@ pub fn Stub.root(self, wiring: Wiring) -> TipId { wiring.entry(@paths[0][@shorte
 
 pub fn Stub.has_splitter(self, wiring: Wiring) -> Bool { @root(wiring).kind is :input(_) }
 
-// The most ways that it splits light on the way to any apartment, served or not.
+// The most ways that it splits light on the way to any apartment, served or not, once every break
+// is mended.
 pub fn Stub.split(self, wiring: Wiring) -> Nat {
   var most = Nat.from_u64(1)
-  for ray in wiring.shine_into(@root(wiring), is_mended: false) {
+  for ray in wiring.shine_into(@root(wiring), is_mended: true) {
     if ray.reaches_apartment and ray.split.compare(most) > 0 { most = ray.split }
   }
 

@@ -37,8 +37,8 @@ test "a kept part is unbroken, and ends in an enclosure" {
     == ["C 1:1 c.red.2 | up.red.1, c.red.3"]
 }
 
-test "the split counts a second path to a served apartment, but no dead end or break" {
-  (onward, split) = each(("a.1.2", 8), ("stub.1.1", 2), ("c.1.2", 2))
+test "the split counts a second path to a served apartment, and one past a break, but no dead end" {
+  (onward, split) = each(("a.1.2", 8), ("stub.1.1", 2), ("c.1.2", 8))
   expect stubs_in("""
     {both_served}; splice T.1 to c.1.1; splice T.2 to S.in; splice S.1 to {onward}
     cable c from box to apartment C; tube red 2; broken red.2
