@@ -873,3 +873,48 @@ test "such a path may be split just as many ways as the limit" with scenarios {
     expect run_on(deep_behind_a_break, "--plan --max-split 1024") == CommandResult { stdout }
   })
 }
+
+test "a plan names an apartment whose only light is split too far" with scenarios {
+  with_tool(() => {
+    lines = """
+      cable street from incoming to hall; tube blue 1
+      cable drop-1A from hall to apartment 1A; tube white 1
+      cable drop-1B from hall to apartment 1B; tube white 2
+      cable drop-1C from hall to apartment 1C; tube white 1
+      cable drop-1D from hall to apartment 1D; tube white 1; broken white.1
+      enclosure hall; splitter S1 1:32; splitter S2 1:32; splitter S3 1:2
+      splice street.blue.1 to S1.in; splice S1.1 to S2.in; splice S1.2 to S3.in
+      splice S2.1 to drop-1A.white.1; splice S2.2 to drop-1B.white.1
+      splice S1.3 to drop-1B.white.2; splice S3.1 to drop-1C.white.1
+      """
+    stdout = """
+      1A  served      drop-1A.white.1 < S2.1 < S1.1 < street.blue.1 < incoming line
+      1B  served      drop-1B.white.1 < S2.2 < S1.1 < street.blue.1 < incoming line
+      1C  served      drop-1C.white.1 < S3.1 < S1.2 < street.blue.1 < incoming line
+      1D  NOT SERVED  drop-1D.white.1, which is broken
+      3 of 4 apartments served
+
+      No repair found for 1D
+      Too little light for 1A
+      3 of 4 apartments would be served
+
+      """
+    expect run_on(lines, "--plan{each("", " --only 1D")}") == CommandResult { stdout }
+    expect run_on(lines, "--plan --max-split 31").stdout
+      == stdout.replace("for 1A", "for 1A, 1B, 1C")
+  })
+}
+
+test "an apartment isn't short of light once a repair has given it a better path" with scenarios {
+  with_tool(() => {
+    lines = """
+      cable street from incoming to hall; tube blue 2
+      cable drop-1A from hall to apartment 1A; tube white 2
+      cable drop-1B from hall to apartment 1B; tube white 1
+      enclosure hall; splitter S1 1:128; splitter S2 1:2; splice street.blue.1 to S1.in
+      splice S1.1 to drop-1A.white.1; splice S2.1 to drop-1A.white.2; splice S2.2 to drop-1B.white.1
+      """
+    expect run_on(lines, "--plan --only 1A").stdout.contains("\nToo little light for 1A\n")
+    expect run_on(lines, "--plan").stdout.ends_with("to S2.in\n2 of 2 apartments would be served\n")
+  })
+}
