@@ -58,6 +58,7 @@ pub fn plan_sparing(
 
     (_, path) = before.repairs(max_split).min_by(repair => repair.0) else {
       if not wanting.is_empty() { text += "No repair found for {wanting.join(", ")}\n" }
+      text += light_warning(building, max_split)
       total = building.apartments().size.with_noun("apartment", "apartments")
       return ("{text}{served.size} of {total} would be served\n", building)
     }
@@ -73,6 +74,13 @@ pub fn plan_sparing(
 // What has to follow the steps of a repair that makes this change.
 pub fn warnings(before: Building, after: Building) -> List<Text> {
   put_out(before, after).map(splitter => "in {splitter.from}: {splitter.name} goes dark")
+}
+
+// What has to come just before the last line of a plan that leaves the building like this.
+pub fn light_warning(building: Building, max_split: Int) -> Text {
+  strong = building.lit_beams().filter(beam => building.split_of(beam) <= max_split)
+  names = building.served().filter(name => not strong.any(beam => beam.ends_in(name)))
+  if names.is_empty() { "" } else { "Too little light for {names.join(", ")}\n" }
 }
 
 fn put_out(before: Building, after: Building) -> List<Piece> {

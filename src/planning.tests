@@ -41,9 +41,9 @@ test "the first small buildings have every kind of repair" {
       compare(building, building.apartments(), 2 + seed % 9)
     })
     .join("")
-  expect ["Repair 4 ", ": cut S", ".in from ", ".in\n", "goes dark", "No repair"].filter(
-    kind => not printed.contains(kind)
-  ) == []
+  expect [
+    "Repair 4 ", ": cut S", ".in from ", ".in\n", "goes dark", "No repair", "Too little",
+  ].filter(kind => not printed.contains(kind)) == []
   expect printed.lines().any(line => line.starts_with("Repair") and line.count(",") == 2)
 }
 
@@ -105,6 +105,8 @@ fn follow(start: Building, named: [Text], max_split: Int) {
     expect names.any(name => named.has(name))
   }
 
+  expect printed.lines().filter(line => line.starts_with("Too "))
+    == plan_model.light_warning(building, max_split).lines()
   expect Set.of(building.mended().served()).has_all(Set.of(start.mended().served()))
 }
 
