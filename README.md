@@ -69,6 +69,12 @@ for each splitter that it puts out, in the listing's order:
 
       in landing: S1 goes dark
 
+An apartment may be served, in the building as the plan leaves it, but only by paths that are split more
+than the limit. It still counts as served, and gets no repair. Just before its last line, the plan
+names every such apartment, whether `--only` does or not:
+
+    Too little light for 1A, 1B
+
 ### Planning for some apartments
 
 `--plan --only 2B,3C` makes repairs only for the apartments that have ordered service. Names match as

@@ -9,9 +9,14 @@ import ./wiring { TipId, Wiring }
 
 pub type Step = cut(End, End) | splice(End, End)
 pub data Repair { serves: List<ApartmentId>, steps: List<Step>, puts_out: List<SplitterId> = [] }
-pub data Plan { repairs: List<Repair>, unserved: List<ApartmentId> }
 
-// Repairs are made only for the named apartments, but `serves` and `unserved` cover them all.
+pub data Plan {
+  repairs: List<Repair>,
+  unserved: List<ApartmentId>,
+  short_of_light: List<ApartmentId> = [],
+}
+
+// Repairs are made only for the named apartments, but the plan's lists cover them all.
 pub fn plan(survey: Survey, named: Set<ApartmentId>, max_split: Nat) -> Plan {
   claim rehearsal.carry_out(survey, named, max_split, result) returned _
 
@@ -51,7 +56,18 @@ fn choose_repairs(
     repairs.push(Repair { serves: choice.serves, steps, puts_out })
   }
 
-  (Plan { repairs, unserved: stock.unserved.keys() }, wiring)
+  short_of_light = served_only_weakly(wiring, max_split)
+  (Plan { repairs, unserved: stock.unserved.keys(), short_of_light }, wiring)
+}
+
+fn served_only_weakly(wiring: Wiring, max_split: Nat) -> List<ApartmentId> {
+  var weak = Set<ApartmentId>(), strong = Set<ApartmentId>()
+  for ray in wiring.street.flat_map(start => wiring.shine_into(start, is_mended: false)) {
+    :apartment(id) = ray.tip.place else continue
+    if ray.split.compare(max_split) > 0 { weak.add(id) } else { strong.add(id) }
+  }
+
+  weak.difference(strong).keys().sorted()
 }
 
 // The path starts at the apartment, but the steps start at the line.

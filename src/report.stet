@@ -64,6 +64,10 @@ pub fn describe_plan(net: Network, named: Set<ApartmentId>, plan: Plan) -> Text 
 
   left = plan.unserved.filter(id => named.has(id))
   if not left.is_empty() { text += "No repair found for {names(net, left)}\n" }
+  if not plan.short_of_light.is_empty() {
+    text += "Too little light for {names(net, plan.short_of_light)}\n"
+  }
+
   text + "{out_of_all(net, net.apartments.size - plan.unserved.size)} would be served\n"
 }
 
