@@ -918,3 +918,51 @@ test "an apartment isn't short of light once a repair has given it a better path
     expect run_on(lines, "--plan").stdout.ends_with("to S2.in\n2 of 2 apartments would be served\n")
   })
 }
+
+test "a repair says that it takes the broken second line of an apartment" with scenarios {
+  with_tool(() => {
+    lines = """
+      cable street from incoming to hall; tube blue 2
+      cable drop-1A from hall to apartment 1A; tube white 2; broken white.2
+      cable drop-1B from hall to apartment 1B; tube white 1
+      enclosure hall; splice street.blue.1-2 to drop-1A.white.1-2
+      """
+    stdout = """
+      1A  served      drop-1A.white.1 < street.blue.1 < incoming line
+      1B  NOT SERVED  drop-1B.white.1, which isn't spliced in hall
+      1 of 2 apartments served
+
+      Repair 1 serves 1B
+        in hall: cut street.blue.2 from drop-1A.white.2
+        in hall: splice street.blue.2 to drop-1B.white.1
+        gives up a broken path to 1A
+      2 of 2 apartments would be served
+
+      """
+    expect run_on(lines, "--plan{each("", " --only 1B")}") == CommandResult { stdout }
+  })
+}
+
+test "one line names everyone who loses a path, after any splitter that goes dark" with scenarios {
+  with_tool(() => {
+    lines = """
+      cable street from incoming to hall; tube blue 3
+      cable drop-1A from hall to apartment 1A; tube white 2; broken white.2
+      cable drop-1B from hall to apartment 1B; tube white 2; broken white.2
+      cable drop-2A from attic to apartment 2A; tube white 1
+      cable riser from hall to attic; tube blue 1
+      enclosure attic; enclosure hall; splitter S1 1:128; splice street.blue.3 to S1.in
+      splice street.blue.1 to drop-1A.white.1; splice S1.2 to drop-1A.white.2
+      splice street.blue.2 to drop-1B.white.1; splice S1.1 to drop-1B.white.2
+      """
+    expect run_on(lines, "--plan").stdout.lines()[5..] == [
+      "Repair 1 serves 2A",
+      "  in hall: cut street.blue.3 from S1.in",
+      "  in hall: splice street.blue.3 to riser.blue.1",
+      "  in attic: splice riser.blue.1 to drop-2A.white.1",
+      "  in hall: S1 goes dark",
+      "  gives up a broken path to 1A, 1B",
+      "3 of 3 apartments would be served",
+    ]
+  })
+}
