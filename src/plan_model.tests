@@ -73,7 +73,13 @@ pub fn plan_sparing(
 
 // What has to follow the steps of a repair that makes this change.
 pub fn warnings(before: Building, after: Building) -> List<Text> {
-  put_out(before, after).map(splitter => "in {splitter.from}: {splitter.name} goes dark")
+  var lines =
+    put_out(before, after).map(splitter => "in {splitter.from}: {splitter.name} goes dark")
+  (had, has) = (before.mended().lit_beams(), after.mended().lit_beams())
+  losers = before.apartments()
+    .filter(name => has.count(beam => beam.ends_in(name)) < had.count(beam => beam.ends_in(name)))
+  if not losers.is_empty() { lines.push("gives up a broken path to {losers.join(", ")}") }
+  lines
 }
 
 // What has to come just before the last line of a plan that leaves the building like this.

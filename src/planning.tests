@@ -42,7 +42,8 @@ test "the first small buildings have every kind of repair" {
     })
     .join("")
   expect [
-    "Repair 4 ", ": cut S", ".in from ", ".in\n", "goes dark", "No repair", "Too little",
+    "Repair 4 ", ": cut S", ".in from ", ".in\n", "goes dark", "gives up", "No repair",
+    "Too little",
   ].filter(kind => not printed.contains(kind)) == []
   expect printed.lines().any(line => line.starts_with("Repair") and line.count(",") == 2)
 }
