@@ -77,6 +77,9 @@
   apartment by the fibers that only bring it back to itself.
 - A path is new if any of its fibers differs. So a new one is held to the limit even if the path that
   it replaces was split further.
+- "gives up a broken path" goes by the number of paths alone. So it isn't said of an apartment whose
+  broken path is swapped for a new one, but it is of one that loses two and gains one, even if the
+  repair is for that apartment.
 - In choosing a repair, the "lower tube" is the one that's listed first in its cable.
 - During a repair, "served" means served when that repair began. Steps start at the line, so one may
   send light down a taken fiber's old splice to an unserved apartment, until a later step cuts it.

@@ -3,7 +3,8 @@
 Reads a caretaker's listing of a building's fiber network, and draws one SVG for each junction
 enclosure. Straight runs of splices fold into bands, and the exceptions are routed one by one. Each
 fiber is labeled with the apartments that it serves, or as spare, unused, dark or broken. One that a
-break keeps from an apartment reads "cut off from 2C", so that nobody takes it before the repair.
+break keeps from an apartment reads "cut off from 2C", so that nobody takes it unawares. A plan may take
+such a fiber, and says so if that costs the apartment a path.
 
     stet build -o tmp/splice-sheets
     tmp/splice-sheets examples/linden-court.txt --out tmp/sheets
@@ -68,6 +69,13 @@ A repair may take the feed of a lit splitter that serves nobody. Its steps are t
 for each splitter that it puts out, in the listing's order:
 
       in landing: S1 goes dark
+
+A repair may also take a fiber that reads "cut off from 1A", such as the broken second line of an
+apartment that's served. If it leaves any apartments with fewer paths to the incoming line than they had
+just before, counting breaks as mended, it ends with a line that names them all. That doesn't affect
+which repair is chosen.
+
+      gives up a broken path to 1A
 
 An apartment may be served, in the building as the plan leaves it, but only by paths that are split more
 than the limit. It still counts as served, and gets no repair. Just before its last line, the plan

@@ -8,7 +8,14 @@ import ./survey { Survey }
 import ./wiring { TipId, Wiring }
 
 pub type Step = cut(End, End) | splice(End, End)
-pub data Repair { serves: List<ApartmentId>, steps: List<Step>, puts_out: List<SplitterId> = [] }
+
+pub data Repair {
+  serves: List<ApartmentId>,
+  steps: List<Step>,
+  puts_out: List<SplitterId> = [],
+  // Who's left with fewer paths to the line, counting breaks as mended.
+  gives_up: List<ApartmentId> = [],
+}
 
 pub data Plan {
   repairs: List<Repair>,
@@ -49,11 +56,14 @@ fn choose_repairs(
   var wiring = start, stock = Stock(wiring, named, spared), repairs = List<Repair>()
   while choosing.next_repair(wiring, stock, max_split) is some(choice) {
     lit_inputs = stock.splits.keys()
-    steps = lay_path(edit wiring, choice.path)
+    missing = missing_splices(wiring, choice.path)
+    had_paths = Map.of(beyond_cuts(wiring, missing), id => (id, wiring.count_paths_once_mended(id)))
+    steps = make_splices(edit wiring, missing)
     stock = Stock(wiring, named, spared)
     dark_inputs = lit_inputs.filter(input => not stock.splits.has(input))
     puts_out = dark_inputs.map(input => wiring.splitter_of(input)).sorted()
-    repairs.push(Repair { serves: choice.serves, steps, puts_out })
+    gives_up = had_paths.keys().filter(id => wiring.count_paths_once_mended(id) < had_paths[id])
+    repairs.push(Repair { serves: choice.serves, steps, puts_out, gives_up })
   }
 
   short_of_light = served_only_weakly(wiring, max_split)
@@ -70,12 +80,34 @@ fn served_only_weakly(wiring: Wiring, max_split: Nat) -> List<ApartmentId> {
   weak.difference(strong).keys().sorted()
 }
 
-// The path starts at the apartment, but the steps start at the line.
-fn lay_path(edit wiring: Wiring, path: [TipId]) -> List<Step> {
-  var steps = List<Step>()
+// Each outlet and the entry that it has to be joined to. The path starts at the apartment, but
+// these start at the line.
+fn missing_splices(wiring: Wiring, path: [TipId]) -> List<(TipId, TipId)> {
+  var missing = List<(TipId, TipId)>()
   for at in reverse 1..path.size {
     (outlet, entry) = (path[at], wiring.entry(path[at - 1]))
-    if wiring.tips[outlet].mate == entry { continue }
+    if wiring.tips[outlet].mate != entry { missing.push((outlet, entry)) }
+  }
+
+  missing
+}
+
+// The apartments that could lose a path to the cuts that these splices need, in the report's order.
+// Light may cross a cut splice in either direction.
+fn beyond_cuts(wiring: Wiring, missing: [(TipId, TipId)]) -> List<ApartmentId> {
+  var cut_ends = List<TipId>()
+  for (outlet, entry) in missing {
+    for tip in [outlet, entry] {
+      if wiring.tips[tip].mate is some(mate) { cut_ends += [tip, mate] }
+    }
+  }
+
+  wiring.reached_once_mended(cut_ends).keys().sorted()
+}
+
+fn make_splices(edit wiring: Wiring, missing: [(TipId, TipId)]) -> List<Step> {
+  var steps = List<Step>()
+  for (outlet, entry) in missing {
     for tip in [outlet, entry] {
       if wiring.cut(tip) is some(mate) { steps.push(:cut(wiring.end(tip), wiring.end(mate))) }
     }

@@ -217,6 +217,7 @@ test "of two such paths, an apartment keeps whichever the repair doesn't need" {
       "Repair 1 serves A",
       "in attic: cut up.red.{taken} from b.white.{taken}",
       "in attic: splice up.red.{taken} to a.white.1",
+      "gives up a broken path to B",
     ]
 }
 
@@ -232,6 +233,7 @@ test "a repair doesn't take from both paths, though that would go through a spli
     "Repair 1 serves A",
     "in attic: cut up.red.2 from b.white.2",
     "in attic: splice up.red.2 to a.white.1",
+    "gives up a broken path to B",
   ]
 }
 
@@ -251,6 +253,7 @@ test "such an apartment's only path may be taken if a later repair gives it anot
     "Repair 1 serves A",
     "  in hall: cut S.1 from b.white.1",
     "  in hall: splice S.1 to a.white.1",
+    "  gives up a broken path to B",
     "Repair 2 serves C",
     "  in hall: cut S.2 from up.red.1",
     "  in hall: splice S.2 to T.in",

@@ -60,6 +60,10 @@ pub fn describe_plan(net: Network, named: Set<ApartmentId>, plan: Plan) -> Text 
       splitter = net.splitters[id]
       text += "  in {net.enclosures[splitter.enclosure].name}: {splitter.name} goes dark\n"
     }
+
+    if not repair.gives_up.is_empty() {
+      text += "  gives up a broken path to {names(net, repair.gives_up)}\n"
+    }
   }
 
   left = plan.unserved.filter(id => named.has(id))

@@ -83,9 +83,7 @@ pub fn Stock.new(
 }
 
 fn lifelines_among(wiring: Wiring, traces: [List<TipId>]) -> List<Lifeline> {
-  traces
-    .filter(path => wiring.entry(path[path.size - 1]).place == :incoming)
-    .map(path => Set.of(path.map(tip => tip.fiber)))
+  traces.filter(path => wiring.reaches_line(path)).map(path => Set.of(path.map(tip => tip.fiber)))
 }
 
 fn is_on_all(lifelines: [Lifeline], fiber: FiberId) -> Bool {

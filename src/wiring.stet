@@ -149,6 +149,14 @@ pub fn Wiring.trace_back(self, start: TipId) -> List<TipId> {
   }
 }
 
+pub fn Wiring.reaches_line(self, trace: [TipId]) -> Bool {
+  @entry(trace[trace.size - 1]).place == :incoming
+}
+
+pub fn Wiring.count_paths_once_mended(self, apartment: ApartmentId) -> Size {
+  @drops[apartment].count(tip => @reaches_line(@trace_back(tip)))
+}
+
 // A tip where light comes out, and how many ways it's been split by then.
 pub data Ray {
   tip: TipId,
