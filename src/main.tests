@@ -966,3 +966,30 @@ test "one line names everyone who loses a path, after any splitter that goes dar
     ]
   })
 }
+
+test "a Persian name may have a zero-width non-joiner, and matches without it" with scenarios {
+  with_tool(() => {
+    (written, bare) = ("علی\u{200c}زاده", "علیزاده")
+    lines = """
+      cable street from incoming to hall; tube blue 1
+      cable drop-1 from hall to apartment {written}; tube white 1
+      cable drop-2 from hall to apartment {bare}; tube white 1
+      cable drop-1B from hall to apartment 1B; tube white 1
+      enclosure hall
+      """
+    stdout = """
+      {written}  NOT SERVED  drop-1.white.1, which isn't spliced in hall
+      1B       NOT SERVED  drop-1B.white.1, which isn't spliced in hall
+      0 of 2 apartments served
+
+      Repair 1 serves {written}
+        in hall: splice street.blue.1 to drop-1.white.1
+      1 of 2 apartments would be served
+
+      """
+    expect run_on(lines, "--plan --only {bare}") == CommandResult { stdout }
+    expect read_file("sheets/hall.svg") is some(saved)
+      and saved.count(written) == 2
+      and not saved.contains(bare)
+  })
+}
