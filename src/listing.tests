@@ -124,6 +124,28 @@ test "an apartment is named as on its door" {
   expect mistake_in("{cable} {each("1,2", "1\u{1b}")}").starts_with("1: an apartment's name can't")
 }
 
+test "the only unprintable characters in an apartment's name are joiners, and not at its start" {
+  cable = "cable c from incoming to apartment"
+  for code in 0..0x3000 {
+    c = Char.of(u32(code)) else panic("these are characters")
+    if unicode.is_printable(c) or c.is_space() { continue }
+    is_joiner = code == 0x200c or code == 0x200d
+    expect (mistake_in("{cable} 1{c}A;tube red 1") == "no mistake") == is_joiner
+    expect (mistake_in("{cable} 1A{c};tube red 1") == "no mistake") == is_joiner
+    expect mistake_in("{cable} {c}1A;tube red 1").starts_with("1: an apartment's name can't")
+  }
+}
+
+test "other kinds of name can't have a joiner" {
+  name = "a{each("\u{200c}", "\u{200d}")}b"
+  lines = each(
+    "enclosure {name}",
+    "cable {name} from incoming to nowhere",
+    "enclosure e;splitter {name} 1:2",
+  )
+  expect mistake_in(lines).contains("can't be a name")
+}
+
 test "a name may be a Hindi or a Thai word" {
   expect mistake_in("enclosure {each("मंज़िल-1", "ชั้น1")}") == "no mistake"
 }
@@ -158,6 +180,8 @@ const spellings: List<(Text, Text)> = [
   ("u", "u"),
   ("ü", "ü"),
   ("U\u{308}", "ü"),
+  ("\u{200c}", ""),
+  ("u\u{200d}\u{308}", "ü"),
   ("Σ", "σ"),
   ("ς", "σ"),
 ]
