@@ -38,10 +38,12 @@
 - Other `.svg` files directly in the folder are named in byte order, once the sheets are saved and
   before the report, with any control characters escaped. A link counts as a file, but a folder or a
   name in `.SVG` doesn't. If the folder can't be listed, nothing is said, and the run still succeeds.
-- An apartment's name is any printable word without a comma. Other names have letters with their
-  accents and vowel signs, digits, - and _, and can't be `apartment`, `incoming`, `nowhere` or `to`.
+- An apartment's name is any word without a comma that's printable, but for its joiners. Other names
+  have letters with their accents and vowel signs, digits, - and _, and can't be `apartment`,
+  `incoming`, `nowhere` or `to`.
+- Emoji that a joiner makes into one picture are as wide as that picture.
 - An apartment that's named spare, unused, dark or broken is labeled as in "apartment spare", so that
-  its name can't be taken for a marking.
+  its name can't be taken for a marking. That holds whatever its case, and with joiners in it.
 - A label lists apartments from left to right, even if their names are Hebrew or Arabic. For that, a
   name that isn't ASCII is followed by an invisible left-to-right mark.
 - A splitter's name only has to be unique in its enclosure. It has at most 256 outputs, the most
@@ -87,4 +89,4 @@
   first in the report.
 - Spaces around a name in `--only` don't count, so a list can be copied from a plan. The names are
   looked at after the listing is read, so a mistake in that is reported first. An unknown name is
-  reported before an empty one.
+  reported before an empty one. There, a joiner doesn't count even at a name's start.

@@ -141,6 +141,10 @@ are a color, a number or a range such as `1-4` or `4-1`. A splitter's legs are `
 Names match whatever their case, so Weiss and WEISS are one apartment. In an apartment's name, ß and ẞ
 match each other but not ss or SS, so Weiß is another apartment. In other names, ß does match ss.
 
+An apartment's name may have a zero-width non-joiner or joiner (U+200C or U+200D) anywhere but at its
+start, as Persian names often do. They take no width, and don't count in matching, here or in `--only`.
+The name is shown as it was first written.
+
 The colors are blue, orange, green, brown, slate (gray, grey), white, red, black, yellow, violet
 (purple), rose (pink), aqua (turquoise) and clear. A fiber with ring marks is written `blue+ring`.
 

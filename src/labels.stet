@@ -1,6 +1,7 @@
 // The words on a sheet.
 import unicode
 import unicode/wrapping
+import ./listing { apartment_key }
 import ./network { ApartmentId, CableId, Fiber, Network, Part, Place }
 import ./references { place_name }
 import ./survey { Survey, Use }
@@ -69,6 +70,6 @@ const marking_words: List<Text> = ["broken", "dark", "spare", "unused"]
 // The fiber to an apartment that's named Spare mustn't read as one that's free to take. The
 // no-break space keeps the two words on one line.
 fn unmistakable(name: Str) -> Text {
-  prefix = if marking_words.has(unicode.name_key(name)) { "apartment\u{a0}" } else { "" }
+  prefix = if marking_words.has(apartment_key(name)) { "apartment\u{a0}" } else { "" }
   "{prefix}{kept_apart(name)}"
 }

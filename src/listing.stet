@@ -226,14 +226,20 @@ fn not_a_color(word: Str) -> Text {
 
 // Doors have numbers such as 2.01 and 3/4. A comma would read as two apartments in a label.
 fn check_apartment_name(line: Line, name: Str) {
-  if name.char_list().any(c => c == ',' or not unicode.is_printable(c)) {
-    fail line.mistake("an apartment's name can't have a comma or an unprintable character")
+  for at, c in name.char_list() {
+    if c == ',' or not (unicode.is_printable(c) or (at > 0 and is_joiner(c))) {
+      fail line.mistake("an apartment's name can't have a comma or an unprintable character")
+    }
   }
 }
 
+// The zero-width non-joiner and joiner, which Persian and Indian words are spelled with.
+fn is_joiner(c: Char) -> Bool { c is '\u{200c}' | '\u{200d}' }
+
 // `name_key` would turn ß into ss, but Weiß and Weiss may be neighbors.
 pub fn apartment_key(name: Str) -> Text {
-  unicode.split_where(name, c => c is 'ß' | 'ẞ').map(unicode.name_key).join("ß")
+  bare = unicode.split_where(name, is_joiner).join("")
+  unicode.split_where(bare, c => c is 'ß' | 'ẞ').map(unicode.name_key).join("ß")
 }
 
 const reserved_words: List<Text> = ["apartment", "incoming", "nowhere", "to"]

@@ -18,6 +18,7 @@ test "order, repeats and spaces around a name don't matter" {
 
 test "names match as they do in the listing" {
   expect found(["2b,SU\u{308}D"]) == ["2B", "Süd"]
+  expect found(["\u{200c}2\u{200d}b\u{200c}"]) == ["2B"]
   expect found(["WEIẞ"]) == ["Weiß"]
   expect found(["WEISS"]) == ["Weiss"]
   expect found(["Sud"]) fails :unknown("Sud")
