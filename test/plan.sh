@@ -38,3 +38,25 @@ timeout 60 "$PROGRAM" whole.txt -o sheets --plan > plan
 test "$(tail -n 1 plan)" = '500 of 500 apartments would be served'
 test "$(grep -c '^  in ' plan)" -eq 500
 test "$(grep -c '^  in floor-0: splice ' plan)" -eq 500
+
+# Every street fiber feeds a splitter that's over the limit, so each repair has to put one out. It's
+# only made once every waiting apartment has been tried for a repair that doesn't.
+awk 'BEGIN {
+  print "cable street from incoming to floor-0"
+  for (tube = 1; tube <= 42; tube++) print "tube blue 12"
+  for (floor = 1; floor <= 125; floor++) {
+    print "cable riser-" floor " from floor-" (floor - 1) " to floor-" floor
+    for (tube = 1; tube <= 42; tube++) print "tube white 12"
+    for (n = 4 * floor - 4; n < 4 * floor; n++) {
+      print "cable drop-" n " from floor-" floor " to apartment " n "\ntube white 2"
+    }
+    print "enclosure floor-" floor
+  }
+  print "enclosure floor-0"
+  for (n = 0; n < 504; n++) {
+    print "splitter S" n " 1:2\nsplice street." (int(n / 12) + 1) "." (n % 12 + 1) " to S" n ".in"
+  }
+}' > feeds.txt
+timeout 60 "$PROGRAM" feeds.txt -o sheets --plan --max-split 1 > plan
+test "$(tail -n 1 plan)" = '500 of 500 apartments would be served'
+test "$(grep -c '^  in floor-0: S[0-9]* goes dark$' plan)" -eq 500
