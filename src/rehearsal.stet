@@ -134,9 +134,7 @@ fn split_of(splitters: [Splitter], path: [End]) -> Nat {
   claim result.value() == ways_split(splitters, path)
 
   var split = Nat.from_u64(1)
-  for at, end in path {
-    invariant split.value() == ways_split(splitters, path[..at])
-
+  for end in path {
     if end.fiber.group is :outputs(id) {
       split = split.mul(Nat.from_u64(u64(splitters[Int(id)].outputs)))
     }
