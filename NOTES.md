@@ -1,11 +1,7 @@
 # Notes
 
 ## Open questions about the spec
-- May `--only` take the path of an apartment that isn't named, and is only waiting for a break to be
-  mended? The ticket says that nothing is held back for the others, but doesn't name rule 12, so that
-  rule is kept. If the plan would leave such an apartment with no path to the line, it's made again
-  with no repair that does that to anyone whom rule 12 covers. So a named apartment may get a longer
-  route, or "No repair found", while a fiber that reads "cut off from" someone else stays as it is.
+None.
 
 ## Rules that must always hold
 1. No fiber end is spliced twice.
@@ -22,7 +18,8 @@
 10. Carried out in order, a plan cuts only splices that are there, never splices an end twice, and
     newly serves just the apartments that it says.
 11. No step of a plan interrupts an apartment that's served.
-12. An apartment that would be served once every break was mended still would be after the plan.
+12. An apartment that would be served once every break was mended still would be after the plan,
+    with `--only` too.
 13. With `--only`, every repair newly serves at least one named apartment.
 14. Naming every apartment gives the same plan as leaving `--only` out.
 15. A plan names just the splitters that each repair puts out.
@@ -87,6 +84,8 @@
   send light down a taken fiber's old splice to an unserved apartment, until a later step cuts it.
 - With `--only`, a repair is for a named apartment, so one that isn't named doesn't win a tie by being
   first in the report.
+- To keep rule 12 for an apartment that isn't named, a named one may get a longer route, or "No repair
+  found". The plan doesn't say that a fiber was held back, or for whom.
 - Spaces around a name in `--only` don't count, so a list can be copied from a plan. The names are
   looked at after the listing is read, so a mistake in that is reported first. An unknown name is
   reported before an empty one. There, a joiner doesn't count even at a name's start.

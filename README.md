@@ -181,12 +181,15 @@ sheets and printing the report are only tested.
 runs" describes. It's proved that no plan skips that check, and that the check refuses a plan which:
 
 - is wrong about who's left unserved,
-- takes away the last path of an apartment that would be served once every break was mended, or
+- takes away the last path of an apartment that would be served once every break was mended,
+- leaves any apartment with a new path that's split more than the limit, counting breaks as mended,
+- leaves a splitter dark that was lit at the start, with no repair naming it, or
 - has a repair that lists no named apartment.
 
-The first two are judged on the check's own copy of the building. That it carries out every step on
+The first four are judged on the check's own copy of the building. That it carries out every step on
 that copy is only tested. So is the rest of the check, including that nobody's service is interrupted.
-It's also only tested that every plan passes, and that `--only` finds the right apartments.
+It's also only tested that every plan passes, that the check is given the right limit and each
+splitter's right enclosure, and that `--only` finds the right apartments.
 
 The compiler also checks that the program changes files only by making folders and saving sheets.
 That it saves under just the listed enclosures' names is only tested.
@@ -210,20 +213,24 @@ tubes of up to 26 fibers, in standard colors or their own. It covers:
 - That a Hebrew or Arabic name on a sheet is kept apart from the words after it.
 - Each printed path, and the reason where one stops.
 
-Which repairs a plan chooses, what they take, the limit on splitting and the printed words are only
-tested. In small generated buildings, the whole plan is compared with that of a model which tries every
-path. In larger ones, the model follows the printed steps, to see that each can be done, that none
-darkens a path that was lit when its repair began, and that each repair serves just whom it says.
-Both are done for all the apartments and for some of them, and in buildings where most are waiting on
-breaks. Leaving `--only` out is planned as naming them all, and examples compare the two.
+Which repairs a plan chooses, what they take, who's named after "gives up a broken path" and "Too little
+light", and the printed words are only tested. In small generated buildings, the whole plan is compared
+with that of a model which tries every path. In larger ones, the model follows the printed steps, to see
+that each can be done, and that none darkens an apartment's path that was lit when its repair began. It
+also sees that each repair serves just whom it says, and gives nobody a new path that's over the limit,
+and that the warnings name just the right splitters and apartments. Both are done for all the
+apartments and for some of them, in buildings where most are waiting on breaks, and where splitters feed
+one another. Leaving `--only` out is planned as naming them all, and examples compare the two.
 
-Other tests try 225 spellings of apartments' names, to see which match, and generated leftovers in the
-output folder, to see which are named and that none is changed.
+Other tests try 289 spellings of apartments' names, to see which match, and joiners anywhere in a name,
+to see that they change only its spelling. They also put generated leftovers in the output folder, to
+see which are named and that none is changed.
 
 Examples cover reading the listing and its mistakes, putting cables that bring light in on the left,
 and saving the files, but never over the listing. A script draws a tower of 4,608 apartments, which
 takes about a second, and plans a repair for every one, which takes about four. Another plans for 500,
-half of them beyond repair, in under two.
+half of them beyond repair, in under two, and for 500 whose repairs each put out a splitter, in about
+three.
 No test renders a sheet, so the widths of words assume a monospaced font.
 The printed report has no direction marks, so a terminal may reorder a path with Hebrew or Arabic names.
 
@@ -239,5 +246,8 @@ Each plan is carried out on a copy of the network before it's printed, and a pan
   it serves.
 - The apartments that a repair lists are unserved before it and served after it, and nobody else is
   newly served at the end.
+- The splitters that a repair says go dark are lit before it and dark after it, and no other that was
+  lit at the start is dark at the end.
+- No path that's new at the end is split more than the limit, counting breaks as mended.
 - Each repair serves a named apartment. Without `--only`, they all count as named.
 - Each apartment that would be served once every break was mended still would be.
