@@ -6,15 +6,11 @@ import ./reading { Reading }
 
 const example: [u8] = embed "../examples/linden-court.txt"
 
-fn with_tool(scene: fn()) {
-  scenarios.run(main, autostart: false, () => {
-    write_file("in", example)
-    scene()
-  })
-}
+fn with_tool(scene: fn()) { scenarios.run(main, autostart: false, scene) }
 
 test "traces the example's apartments" with scenarios {
   with_tool(() => {
+    write_file("in", example)
     result = run_command("in -o out")
     lines = result.stdout.lines()
     expect result.exit_code == 0 and result.stderr == ""
@@ -45,6 +41,7 @@ test "each exit code" with scenarios {
 
 test "saves a sheet for each enclosure" with scenarios {
   with_tool(() => {
+    write_file("in", example)
     expect run_command("in --out new/sheets").exit_code == 0
     survey = Survey(listing.parse(sections.decode(example)))
     for at, name in ["basement", "floor-1", "floor-2", "attic"] {
@@ -57,6 +54,7 @@ test "saves a sheet for each enclosure" with scenarios {
 
 test "replaces its own sheets, and leaves other files" with scenarios {
   with_tool(() => {
+    write_file("in", example)
     for name in ["attic.svg", "gone.svg"] { write_file("out/{name}", "old") }
     expect run_command("in -o out").exit_code == 0
     expect read_file("out/attic.svg") is some(saved) and saved.starts_with("<svg")
@@ -66,6 +64,7 @@ test "replaces its own sheets, and leaves other files" with scenarios {
 
 test "a listing with a mistake leaves the sheets as they were" with scenarios {
   with_tool(() => {
+    write_file("in", example)
     expect run_command("in -o out").exit_code == 0
     before = read_file("out/attic.svg")
     write_file("in", concat([example, "splice S2.3 to drop-3C.1.1\nsplice S2.2 to drop-3C.1.2"]))
@@ -106,6 +105,7 @@ test "a line that ends in a lone CR doesn't swallow the next" with scenarios {
     expect run_command("- -o out", input: drop).stdout
       == "1  NOT SERVED  drop.blue.1, which is broken\n0 of 1 apartment served\n"
 
+    write_file("in", example)
     write_file("mac", example.replace("\n", "\r"))
     expect run_command("mac -o out") == run_command("in -o out")
   })
@@ -564,6 +564,7 @@ test "a plan for a building that's all served is just the count" with scenarios 
 
 test "with a plan, the sheets and the report still show the building as listed" with scenarios {
   with_tool(() => {
+    write_file("in", example)
     plain = run_command("in -o plain")
     planned = run_command("in -o planned --plan{each("", " --only 2E")}")
     expect planned.stdout.starts_with("{plain.stdout}\nRepair 1 serves 2E\n")
