@@ -1,12 +1,18 @@
-// These tests run the real main on a simulated machine.
-import file_details
+// These tests run the real main on a simulated machine, to try its input, report and exit codes.
+// Those in command/ use the same helpers, and have a file for each other subject.
 import server/scenarios { CommandResult, read_file, run_command, write_file }
 import ./helpers
 import ./reading { Reading }
 
-const example: [u8] = embed "../examples/linden-court.txt"
+pub const example: [u8] = embed "../examples/linden-court.txt"
 
-fn with_tool(scene: fn()) { scenarios.run(main, autostart: false, scene) }
+pub fn with_tool(scene: fn()) { scenarios.run(main, autostart: false, scene) }
+
+// Draws a listing, whose lines may be separated by semicolons, into the folder "sheets".
+pub fn run_on(lines: Str, options: Str = "") -> CommandResult {
+  write_file("listing.txt", lines.replace(";", "\n"))
+  run_command("listing.txt --out sheets {options}".trim())
+}
 
 test "traces the example's apartments" with scenarios {
   with_tool(() => {
@@ -39,50 +45,6 @@ test "each exit code" with scenarios {
   })
 }
 
-test "saves a sheet for each enclosure" with scenarios {
-  with_tool(() => {
-    write_file("in", example)
-    expect run_command("in --out new/sheets").exit_code == 0
-    survey = Survey(listing.parse(sections.decode(example)))
-    for at, name in ["basement", "floor-1", "floor-2", "attic"] {
-      expect read_file("new/sheets/{name}.svg") is some(saved)
-        and saved.contains("<title>{name}</title>")
-        and saved == sheet.draw(survey, EnclosureId.at(survey.net.enclosures, at))
-    }
-  })
-}
-
-test "replaces its own sheets, and leaves other files" with scenarios {
-  with_tool(() => {
-    write_file("in", example)
-    for name in ["attic.svg", "gone.svg"] { write_file("out/{name}", "old") }
-    expect run_command("in -o out").exit_code == 0
-    expect read_file("out/attic.svg") is some(saved) and saved.starts_with("<svg")
-    expect read_file("out/gone.svg") == "old"
-  })
-}
-
-test "a listing with a mistake leaves the sheets as they were" with scenarios {
-  with_tool(() => {
-    write_file("in", example)
-    expect run_command("in -o out").exit_code == 0
-    before = read_file("out/attic.svg")
-    write_file("in", concat([example, "splice S2.3 to drop-3C.1.1\nsplice S2.2 to drop-3C.1.2"]))
-    expect run_command("in -o out").stderr.ends_with("S2.2 is already spliced to drop-3B.white.1\n")
-    expect read_file("out/attic.svg") == before
-  })
-}
-
-test "never saves over the listing" with scenarios {
-  with_tool(() => {
-    write_file("a.svg", "enclosure a")
-    expect run_command("a.svg -o .")
-      == CommandResult { exit_code: 2, stderr: "splice-sheets: a.svg would replace the listing\n" }
-    expect run_command("a.svg -o a.svg").exit_code == 2
-    expect read_file("a.svg") == "enclosure a"
-  })
-}
-
 test "a damaged listing is drawn or refused, and never panics" (position: u16, new_byte: u8?) {
   var source = copy example
   at = Int(position) % source.size
@@ -109,12 +71,6 @@ test "a line that ends in a lone CR doesn't swallow the next" with scenarios {
     write_file("mac", example.replace("\n", "\r"))
     expect run_command("mac -o out") == run_command("in -o out")
   })
-}
-
-// Draws a listing, whose lines may be separated by semicolons, into the folder "sheets".
-fn run_on(lines: Str, options: Str = "") -> CommandResult {
-  write_file("listing.txt", lines.replace(";", "\n"))
-  run_command("listing.txt --out sheets {options}".trim())
 }
 
 fn labels_on(enclosure: Str) -> List<Text> {
@@ -207,100 +163,6 @@ test "Weiß and Weiss are two apartments, and Weiss and WEISS are one" with scen
 
       """
     expect result == CommandResult { stdout }
-  })
-}
-
-test "the sheet of an enclosure that's no longer listed is named, and stays" with scenarios {
-  with_tool(() => {
-    street = "cable street from incoming to hall; tube blue 2"
-    first = run_on("""
-      {street}; cable riser from hall to attic; tube blue 2
-      cable drop from attic to apartment 3A; tube white 1
-      enclosure hall; splice street.blue.1 to riser.blue.1
-      enclosure attic; splice riser.blue.1 to drop.white.1
-      """)
-    expect first == CommandResult {
-      stdout: "3A  served  drop.white.1 < riser.blue.1 < street.blue.1 < incoming line\n1 of 1 apartment served\n",
-    }
-
-    before = read_file("sheets/attic.svg") else panic("it was just saved")
-    later = run_on("{street}; cable drop from hall to apartment 3A; tube white 1; enclosure hall")
-    expect later == CommandResult {
-      stdout: "3A  NOT SERVED  drop.white.1, which isn't spliced in hall\n0 of 1 apartment served\n",
-      stderr: "splice-sheets: attic.svg isn't from this listing, and may be out of date\n",
-    }
-
-    expect read_file("sheets/attic.svg") == before
-  })
-}
-
-fn warnings_about(names: [Text]) -> Text {
-  names
-    .map(name => "splice-sheets: {name} isn't from this listing, and may be out of date\n")
-    .join("")
-}
-
-// In byte order, with whether each has to be named when only the hall is listed.
-const leftovers: List<(Text, Bool)> = [
-  (".svg", true),
-  ("10.svg", true),
-  ("9.svg", true),
-  ("Hall.svg", true),
-  ("a b.svg", true),
-  ("a.SVG", false),
-  ("a.svg", true),
-  ("a.svg.bak", false),
-  ("asvg", false),
-  ("hall.svg", false),
-  ("hall.svg.svg", true),
-  ("old.svg/attic.svg", false),
-  ("z.svg", true),
-  ("ä.svg", true),
-]
-
-type Leftover = Int where 0 <= it < 14
-
-test "whatever the folder holds, each other .svg file is named, and none is changed" (
-  picks: List<Leftover>,
-) with scenarios {
-  with_tool(() => {
-    names = picks.map(pick => leftovers[pick].0)
-    for name in names { write_file("sheets/{name}", "old") }
-    others = leftovers.filter(each => each.1 and names.has(each.0)).map(each => each.0)
-    expect run_on("enclosure hall")
-      == CommandResult { stdout: "0 of 0 apartments served\n", stderr: warnings_about(others) }
-    for name in names {
-      expect (read_file("sheets/{name}") == "old") == (name != "hall.svg")
-    }
-  })
-}
-
-test "a sheet that was just saved isn't a leftover on a disk that ignores case" with scenarios {
-  with_tool(() => {
-    scenarios.main_host().edit_disk(disk => { disk.ignores_case = true })
-    expect run_on("enclosure Hall; enclosure Attic").stderr == ""
-    expect run_on("enclosure hall").stderr == warnings_about(["Attic.svg"])
-  })
-}
-
-test "a folder that can't be listed still gets its sheets" with scenarios {
-  with_tool(() => {
-    write_file("sheets/attic.svg", "old")
-    scenarios.main_host().run_function(() => {
-      file_details.chmod("sheets", 0o300) catch e { panic("{e}") }
-    })
-
-    expect run_on("enclosure hall") == CommandResult { stdout: "0 of 0 apartments served\n" }
-    expect read_file("sheets/hall.svg") is not none
-  })
-}
-
-test "leftovers aren't named unless the sheets were saved" with scenarios {
-  with_tool(() => {
-    for name in ["attic.svg", "hall.svg/in-the-way"] { write_file("sheets/{name}", "old") }
-    (lines, exit_code) = each(("enclosure", 1), ("enclosure hall", 2))
-    result = run_on(lines)
-    expect result.exit_code == exit_code and not result.stderr.contains("attic.svg")
   })
 }
 
