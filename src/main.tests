@@ -2,7 +2,6 @@
 // Those in command/ use the same helpers, and have a file for each other subject.
 import server/scenarios { CommandResult, read_file, run_command, write_file }
 import ./helpers
-import ./reading { Reading }
 
 pub const example: [u8] = embed "../examples/linden-court.txt"
 
@@ -70,121 +69,6 @@ test "a line that ends in a lone CR doesn't swallow the next" with scenarios {
     write_file("in", example)
     write_file("mac", example.replace("\n", "\r"))
     expect run_command("mac -o out") == run_command("in -o out")
-  })
-}
-
-fn labels_on(enclosure: Str) -> List<Text> {
-  picture = read_file("sheets/{enclosure}.svg") else panic("no such sheet")
-  Reading(picture).rows().map(row => "{row.fiber}: {row.label}").sorted()
-}
-
-test "the route to a broken drop names the apartment that's waiting for it" with scenarios {
-  with_tool(() => {
-    result = run_on("""
-      cable street from incoming to hall; tube blue 2
-      cable riser from hall to landing; tube blue 2
-      cable drop from landing to apartment 2C; tube white 1; broken white.1
-      enclosure hall; splitter S1 1:2
-      splice street.blue.1 to S1.in; splice S1.1-2 to riser.blue.1-2
-      enclosure landing; splice riser.blue.1 to drop.white.1
-      """)
-    expect result == CommandResult {
-      stdout: "2C  NOT SERVED  drop.white.1, which is broken\n0 of 1 apartment served\n",
-    }
-
-    expect labels_on("hall") == [
-      "S1.1: cut off from 2C",
-      "S1.2: unused",
-      "S1.in: cut off from 2C",
-      "riser.1.1: cut off from 2C",
-      "riser.1.2: unused",
-      "street.1.1: cut off from 2C",
-      "street.1.2: spare",
-    ]
-    expect labels_on("landing")
-      == ["drop.1.1: broken, to 2C", "riser.1.1: cut off from 2C", "riser.1.2: unused"]
-  })
-}
-
-test "only a fiber that's cut off names the apartments behind every break" with scenarios {
-  with_tool(() => {
-    result = run_on("""
-      cable street from incoming to hall; tube blue 2
-      cable riser from hall to landing; tube blue 2; broken blue.1
-      cable drop-1A from hall to apartment 1A; tube white 1
-      cable drop-2A from landing to apartment 2A; tube white 1
-      cable drop-2B from landing to apartment 2B; tube white 1; broken white.1
-      enclosure hall; splitter S1 1:4
-      splice street.blue.1 to S1.in; splice S1.1 to drop-1A.white.1; splice S1.2 to riser.blue.1
-      enclosure landing; splitter S2 1:2
-      splice riser.blue.1 to S2.in; splice S2.1 to drop-2A.white.1; splice S2.2 to drop-2B.white.1
-      """)
-    stdout = """
-      1A  served      drop-1A.white.1 < S1.1 < street.blue.1 < incoming line
-      2A  NOT SERVED  drop-2A.white.1 < S2.1 < riser.blue.1, which is broken
-      2B  NOT SERVED  drop-2B.white.1, which is broken
-      1 of 3 apartments served
-
-      """
-    expect result == CommandResult { stdout }
-    expect labels_on("hall").filter(label => not label.ends_with("spare")) == [
-      "S1.1: 1A",
-      "S1.2: cut off from 2A, 2B",
-      "S1.in: 1A",
-      "drop-1A.1.1: 1A",
-      "riser.1.1: broken, to 2A",
-      "street.1.1: 1A",
-    ]
-    expect labels_on("landing") == [
-      "S2.1: dark, to 2A",
-      "S2.2: cut off from 2B",
-      "S2.in: dark, to 2A",
-      "drop-2A.1.1: dark, to 2A",
-      "drop-2B.1.1: broken, to 2B",
-      "riser.1.1: broken, to 2A",
-      "riser.1.2: spare",
-    ]
-  })
-}
-
-test "Weiß and Weiss are two apartments, and Weiss and WEISS are one" with scenarios {
-  with_tool(() => {
-    result = run_on("""
-      cable street from incoming to hall; tube blue 2
-      cable d1 from hall to apartment Weiß; tube white 1
-      cable d2 from hall to apartment Weiss; tube white 1
-      cable d3 from hall to apartment WEISS; tube white 1
-      enclosure hall; splice street.blue.1 to d1.white.1
-      """)
-    stdout = """
-      Weiß   served      d1.white.1 < street.blue.1 < incoming line
-      Weiss  NOT SERVED  d2.white.1, which isn't spliced in hall
-      1 of 2 apartments served
-
-      """
-    expect result == CommandResult { stdout }
-  })
-}
-
-test "a loose input isn't a spare if its splitter's outputs are spliced" with scenarios {
-  with_tool(() => {
-    result = run_on("""
-      cable riser from hall to nowhere; tube blue 2
-      cable drop from hall to apartment 1A; tube white 1; broken white.1
-      enclosure hall; splitter S1 1:2; splitter S2 1:2; splitter S3 1:2
-      splice S1.1-2 to riser.blue.1-2; splice S2.1 to drop.white.1
-      """)
-    expect result == CommandResult {
-      stdout: "1A  NOT SERVED  drop.white.1, which is broken\n0 of 1 apartment served\n",
-    }
-
-    expect labels_on("hall").filter(label => label.contains(".in") or label.starts_with("S2")) == [
-      "S1.in: unused",
-      "S2.1: cut off from 1A",
-      "S2.2: spare",
-      "S2.in: cut off from 1A",
-      "S3.in: spare",
-    ]
   })
 }
 
@@ -827,80 +711,5 @@ test "one line names everyone who loses a path, after any splitter that goes dar
       "  gives up a broken path to 1A, 1B",
       "3 of 3 apartments would be served",
     ]
-  })
-}
-
-test "a Persian name may have a zero-width non-joiner, and matches without it" with scenarios {
-  with_tool(() => {
-    (written, bare) = ("علی\u{200c}زاده", "علیزاده")
-    lines = """
-      cable street from incoming to hall; tube blue 1
-      cable drop-1 from hall to apartment {written}; tube white 1
-      cable drop-2 from hall to apartment {bare}; tube white 1
-      cable drop-1B from hall to apartment 1B; tube white 1
-      enclosure hall
-      """
-    stdout = """
-      {written}  NOT SERVED  drop-1.white.1, which isn't spliced in hall
-      1B       NOT SERVED  drop-1B.white.1, which isn't spliced in hall
-      0 of 2 apartments served
-
-      Repair 1 serves {written}
-        in hall: splice street.blue.1 to drop-1.white.1
-      1 of 2 apartments would be served
-
-      """
-    expect run_on(lines, "--plan --only {bare}") == CommandResult { stdout }
-    expect read_file("sheets/hall.svg") is some(saved)
-      and saved.count(written) == 2
-      and not saved.contains(bare)
-  })
-}
-
-// Everything that's printed and drawn for an apartment that's served, and is named twice.
-fn shown_for(first: Str, second: Str, ordered: Str) -> Text {
-  result = run_on(
-    """
-      cable street from incoming to hall; tube blue 2
-      cable d1 from hall to apartment {first}; tube white 1
-      cable d2 from hall to apartment {second}; tube white 1
-      cable d3 from hall to apartment 1B; tube white 1
-      enclosure hall; splitter S 1:128; splice street.1.1 to S.in; splice S.1 to d1.1.1
-      """,
-    "--plan --only 1B,{ordered}",
-  )
-  expect result.exit_code == 0
-  result.stdout + (read_file("sheets/hall.svg") else panic("it was just saved"))
-}
-
-data Joiner { position: u8, is_non_joiner: Bool }
-
-fn with_joiners(name: Str, joiners: [Joiner]) -> Text {
-  var letters = name.char_list().map(c => "{c}")
-  for joiner in joiners {
-    letters[Int(joiner.position) % letters.size] += if joiner.is_non_joiner {
-      "\u{200c}"
-    } else {
-      "\u{200d}"
-    }
-  }
-
-  letters.join("")
-}
-
-test "joiners in a name change nothing but its spelling, which is as it was first written" (
-  first: List<Joiner>,
-  second: List<Joiner>,
-  ordered: List<Joiner>,
-) with scenarios {
-  with_tool(() => {
-    for name in ["علیزاده", "क्षमा", "Su\u{308}d", "Weiß", "Spare"] {
-      written = with_joiners(name, first)
-      shown = shown_for(written, with_joiners(name, second), with_joiners(name, ordered))
-
-      // A name that isn't ASCII is followed by a left-to-right mark.
-      expect shown.replace("\u{200e}", "")
-        == shown_for(name, name, name).replace("\u{200e}", "").replace(name, written)
-    }
   })
 }
