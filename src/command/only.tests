@@ -1,7 +1,8 @@
 // Planning for some of the apartments, with --only.
 import server/scenarios { CommandResult, read_file }
 import ../helpers
-import ../main { example, run_on, two_splitters, with_tool }
+import ../main { example, run_on, with_tool }
+import ./plans { two_splitters }
 
 const one_floor = """
   cable street from incoming to hall; tube blue 1
