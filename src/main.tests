@@ -26,6 +26,75 @@ test "traces the example's apartments" with scenarios {
   })
 }
 
+test "a listing may name fibers in any of its ways, and the report uses just one" with scenarios {
+  with_tool(() => {
+    lines = """
+      building Mill Lane 4
+      enclosure Hall Shaft #2  # damp
+      splice STREET.grey.1-2 to riser.2.2-1; splice street.slate.blue+ring to riser.1.green
+      cable street from hall to incoming; tube slate 13
+      cable riser from hall to landing; tube red red green; tube red 2
+      enclosure landing; splice riser.2.1 to d1.white.1; splice riser.2.2 to d2.white.1
+      splice riser.1.2 to d3.white.orange
+      cable d1 from apartment 2.01 to landing; tube white 1
+      cable d2 from landing to apartment 2.02; tube white 1
+      cable d3 from landing to apartment 2.03; tube white 2
+      """
+    stdout = """
+      2.01  served  d1.white.1 < riser.2.1 < street.slate.2 < incoming line
+      2.02  served  d2.white.1 < riser.2.2 < street.slate.1 < incoming line
+      2.03  served  d3.white.2 < riser.1.2 < street.slate.13 < incoming line
+      3 of 3 apartments served
+
+      """
+    expect run_command("- --out sheets", input: lines.replace(";", "\n"))
+      == CommandResult { stdout }
+  })
+}
+
+test "the report says where each miswired path stops, and the run still succeeds" with scenarios {
+  with_tool(() => {
+    lines = """
+      cable street from incoming to hall; tube blue 1
+      cable old from hall to nowhere; tube red 1
+      cable drop-1A from hall to apartment 1A; tube white 1
+      cable drop-1B from hall to apartment 1B; tube white 1
+      cable drop-1C from hall to apartment 1C; tube white 1
+      cable drop-1D from hall to apartment 1D; tube white 1
+      cable drop-1E from hall to apartment 1E; tube white 1
+      enclosure hall; splitter S1 1:2; splitter S2 1:2
+      splice street.blue.1 to S1.1; splice S1.in to drop-1A.white.1
+      splice S2.1 to drop-1B.white.1; splice S2.2 to S2.in
+      splice old.red.1 to drop-1C.white.1; splice drop-1D.white.1 to drop-1E.white.1
+      """
+    stdout = """
+      1A  NOT SERVED  drop-1A.white.1 < S1.in, so that splitter is backwards
+      1B  NOT SERVED  drop-1B.white.1 < S2.1 < S2.2, and round in a circle
+      1C  NOT SERVED  drop-1C.white.1 < old.red.1, which comes from nowhere
+      1D  NOT SERVED  drop-1D.white.1 < drop-1E.white.1, which comes from apartment 1E
+      1E  NOT SERVED  drop-1E.white.1 < drop-1D.white.1, which comes from apartment 1D
+      0 of 5 apartments served
+
+      """
+    expect run_on(lines) == CommandResult { stdout }
+  })
+}
+
+test "an end that's spliced twice is a mistake, however its fiber is named" with scenarios {
+  with_tool(() => {
+    result = run_on("""
+      cable street from incoming to hall; tube blue 2
+      cable drop-1A from hall to apartment 1A; tube white 2
+      enclosure hall; splice street.blue.1-2 to drop-1A.white.1-2
+      splice street.blue.orange to drop-1A.white.1
+      """)
+    expect result == CommandResult {
+      exit_code: 1,
+      stderr: "splice-sheets: line 7: street.blue.2 is already spliced to drop-1A.white.2\n",
+    }
+  })
+}
+
 test "a mistake in the listing exits with 1, and a missing file or argument with 2" with scenarios {
   with_tool(() => {
     expect run_command("- -o out", input: "\nenclosure") == CommandResult {

@@ -21,6 +21,21 @@ test "Weiß and Weiss are two apartments, and Weiss and WEISS are one" with scen
   })
 }
 
+test "Turkish ı doesn't match I, and İ doesn't match i" with scenarios {
+  with_tool(() => {
+    (listed, ordered) = each(("Yıldız", "YILDIZ"), ("İnce", "ince"))
+    lines = """
+      cable street from incoming to hall; tube blue 1
+      cable drop from hall to apartment {listed}; tube white 1
+      enclosure hall
+      """
+    expect run_on(lines, "--plan --only {ordered}") == CommandResult {
+      exit_code: 2,
+      stderr: "splice-sheets: --only: there's no apartment named {ordered}\n",
+    }
+  })
+}
+
 test "a Persian name may have a zero-width non-joiner, and matches without it" with scenarios {
   with_tool(() => {
     (written, bare) = ("علی\u{200c}زاده", "علیزاده")

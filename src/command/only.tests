@@ -106,6 +106,36 @@ test "a dark fiber isn't held back for an apartment that isn't named" with scena
   })
 }
 
+test "the only path to a broken drop is held back, though its apartment isn't named"
+    with scenarios {
+  with_tool(() => {
+    report = """
+      2A  NOT SERVED  drop-2A.white.1, which is broken
+      2B  NOT SERVED  drop-2B.white.1, which isn't spliced in landing
+      0 of 2 apartments served
+
+      """
+    repair = """
+      Repair 1 serves 2B
+        in hall: splice S1.2 to riser.blue.2
+        in landing: splice riser.blue.2 to drop-2B.white.1
+      1 of 2 apartments would be served
+
+      """
+    (fibers, plan) =
+      each((2, repair), (1, "No repair found for 2B\n0 of 2 apartments would be served\n"))
+    lines = """
+      cable street from incoming to hall; tube blue 1
+      cable riser from hall to landing; tube blue {fibers}
+      cable drop-2A from landing to apartment 2A; tube white 1; broken white.1
+      cable drop-2B from landing to apartment 2B; tube white 1
+      enclosure hall; splitter S1 1:2; splice street.blue.1 to S1.in; splice S1.1 to riser.blue.1
+      enclosure landing; splice riser.blue.1 to drop-2A.white.1
+      """
+    expect run_on(lines, "--plan --only 2B") == CommandResult { stdout: "{report}\n{plan}" }
+  })
+}
+
 test "a repair lists everyone that it serves, but only the named ones count in choosing"
     with scenarios {
   with_tool(() => {
