@@ -1,15 +1,14 @@
 import random
 import ./buildings
 import ./helpers
-import ./listing
 import ./model { Building }
 import ./plan_model
 import ./report
 
 type Limit = Int where 1 <= it <= 12
 
-fn printed_plan(building: Building, names: [Text], max_split: Int) -> Text {
-  net = listing.parse(building.listing())
+fn printed_plan(lines: Str, names: [Text], max_split: Int = 64) -> Text {
+  net = helpers.network_of(lines)
   named = helpers.apartments_named(net, names)
   report.describe_plan(net, named, plan(Survey(net), named, Nat.from_u64(u64(max_split))))
 }
@@ -21,19 +20,19 @@ fn some_apartments(building: Building, seed: u64) -> List<Text> {
 
 // Returns the plan, so that a test can tell what it has tried.
 fn compare(building: Building, named: [Text], max_split: Int) -> Text {
-  printed = printed_plan(building, named, max_split)
+  printed = printed_plan(building.listing(), named, max_split)
   expect printed == plan_model.plan(building, named, max_split)
   printed
 }
 
-test "in any small building, the plan is the model's" (seed: u64, limit: Limit?) {
+test "in any cramped building, the plan is the model's" (seed: u64, limit: Limit?) {
   building = buildings.cramped(seed)
   _ = compare(building, building.apartments(), limit else 64)
   _ = compare(building, some_apartments(building, seed), limit else 64)
 }
 
 // A quick run tries few seeds, and a change to the generator could leave a case out unnoticed.
-test "the first small buildings have every kind of repair" {
+test "300 fixed cramped buildings have every kind of repair" {
   set_time_limit(120s)
   printed = List
     .filled_by(300, seed => {
@@ -53,7 +52,7 @@ test "where apartments are waiting on breaks, the plan is the model's" (seed: u6
   _ = compare(building, some_apartments(building, seed), 64)
 }
 
-test "in many of the first such buildings, a plan has to spare someone" {
+test "in many of 100 fixed snapped buildings, a plan has to protect an apartment that isn't named" {
   set_time_limit(120s)
   sparing = List.filled_by(100, seed => u64(seed)).count(seed => {
     building = buildings.snapped(seed)
@@ -70,7 +69,7 @@ test "where splitters feed splitters, the plan is the model's" (seed: u64, limit
   _ = compare(building, some_apartments(building, seed), limit)
 }
 
-test "in many of the first such buildings, only a path with a break is over the limit" {
+test "in many of 300 fixed cascaded buildings, only a path with a break is over the limit" {
   set_time_limit(120s)
   waiting = List.filled_by(300, seed => u64(seed)).count(seed => {
     building = buildings.cascaded(seed)
@@ -87,7 +86,7 @@ test "in many of the first such buildings, only a path with a break is over the 
 // Follows the printed plan on the model, as the caretaker would, without asking how it was chosen.
 fn follow(start: Building, named: [Text], max_split: Int) {
   var building = copy start
-  printed = printed_plan(start, named, max_split)
+  printed = printed_plan(start.listing(), named, max_split)
   for repair in printed.split_text("Repair ").list()[1..] {
     lines = repair.lines()
     before = copy building
@@ -152,17 +151,16 @@ test "after any repairs, following the plan does what it says and harms nobody" 
   follow(building, some_apartments(building, seed), limit else 64)
 }
 
-// This is the case behind NOTES.md's rule on who's served in the middle of a repair.
+// This is the case behind NOTES.md's rule on light that a step sends down an old splice.
 test "the steps start at the line, even if the first lights a path that a later one cuts" {
-  net = helpers.network_of("""
+  lines = """
     cable street from incoming to hall; tube blue 1
     cable up from hall to attic; tube red 1
     cable a from attic to apartment A; tube white 1
     enclosure hall
     enclosure attic; splitter S 1:128; splice up.1.1 to S.in; splice S.1 to a.1.1
-    """)
-  all = net.all_apartments()
-  expect report.describe_plan(net, all, plan(Survey(net), all, Nat.from_u64(64))).lines() == [
+    """
+  expect printed_plan(lines, ["A"]).lines() == [
     "Repair 1 serves A",
     "  in hall: splice street.blue.1 to up.red.1",
     "  in attic: cut up.red.1 from S.in",
@@ -174,16 +172,15 @@ test "the steps start at the line, even if the first lights a path that a later 
 
 // The plan for A alone. B isn't named, and only waits for its drop to be mended.
 fn plan_beside_a_break(in_hall: Str, in_attic: Str, more_lines: Str = "") -> List<Text> {
-  net = helpers.network_of("""
+  lines = """
     cable street from incoming to hall; tube blue 1
     cable a from attic to apartment A; tube white 1
     cable b from attic to apartment B; tube white 2; broken white.1-2
     cable up from hall to attic; tube red 2; {more_lines}
     enclosure hall; splitter S 1:2; splice street.1.1 to S.in; {in_hall}
     enclosure attic; {in_attic}
-    """)
-  named = helpers.apartments_named(net, ["A"])
-  printed = report.describe_plan(net, named, plan(Survey(net), named, Nat.from_u64(64))).lines()
+    """
+  printed = printed_plan(lines, ["A"]).lines()
   printed[..printed.size - 1].map(line => "{line.trim()}")
 }
 
@@ -197,7 +194,7 @@ test "an apartment that's waiting for a break to be mended keeps its path, thoug
   expect plan_beside_a_break(in_hall, in_attic, "broken red.2") == ["No repair found for A"]
 }
 
-test "such an apartment keeps no fiber that mending wouldn't light" {
+test "an apartment that isn't named keeps no fiber that mending wouldn't light" {
   expect plan_beside_a_break("splice S.1 to up.1.1", "splice up.1.1-2 to b.1.1-2") == [
     "Repair 1 serves A",
     "in hall: splice S.2 to up.red.2",
@@ -206,7 +203,7 @@ test "such an apartment keeps no fiber that mending wouldn't light" {
   ]
 }
 
-test "of two such paths, an apartment keeps whichever the repair doesn't need" {
+test "of two broken paths, an apartment that isn't named keeps whichever the repair doesn't need" {
   (broken, taken) = each((1, 2), (2, 1))
   expect plan_beside_a_break(
     "splice S.1-2 to up.1.1-2",
@@ -222,7 +219,7 @@ test "of two such paths, an apartment keeps whichever the repair doesn't need" {
 }
 
 // B's first path has the only idle output, and its second has the riser's only whole fiber.
-test "a repair doesn't take from both paths, though that would go through a splitter" {
+test "a repair doesn't take from both of an apartment's broken paths, even to go through a splitter" {
   in_hall = "splice S.1 to up.1.1; splice S.2 to c.1.1; splice road.1.1 to up.1.2"
   in_attic = "splice up.1.1-2 to b.1.1-2"
   more_lines = """
@@ -237,8 +234,8 @@ test "a repair doesn't take from both paths, though that would go through a spli
   ]
 }
 
-test "such an apartment's only path may be taken if a later repair gives it another" {
-  net = helpers.network_of("""
+test "an apartment that isn't named may lose its only path if a later repair gives it another" {
+  lines = """
     cable street from incoming to hall; tube blue 1
     cable a from hall to apartment A; tube white 1
     cable b from hall to apartment B; tube white 2; broken white.1-2
@@ -247,9 +244,8 @@ test "such an apartment's only path may be taken if a later repair gives it anot
     enclosure hall; splitter S 1:2; splitter T 1:2; splice street.1.1 to S.in
     splice S.1 to b.1.1; splice S.2 to up.1.1; splice T.1 to b.1.2; splice T.2 to c.1.1
     enclosure attic
-    """)
-  named = helpers.apartments_named(net, ["A", "C"])
-  expect report.describe_plan(net, named, plan(Survey(net), named, Nat.from_u64(64))).lines() == [
+    """
+  expect printed_plan(lines, ["A", "C"]).lines() == [
     "Repair 1 serves A",
     "  in hall: cut S.1 from b.white.1",
     "  in hall: splice S.1 to a.white.1",

@@ -271,7 +271,7 @@ test "in any building, the sheets and the report show what the model does" (seed
 }
 
 // A quick run tries few seeds, and a change to the generator could leave a case out unnoticed.
-test "the first buildings have every kind of label, band and reason" {
+test "60 fixed buildings have every kind of label, band and reason" {
   set_time_limit(120s)
   output = List.filled_by(60, seed => check(buildings.generated(u64(seed)))).join("")
   kinds = [
