@@ -1,7 +1,7 @@
 // Chooses the next repair, by the preferences that README.md lists.
 import big { Nat }
 import ./network { ApartmentId, EnclosureId }
-import ./search { Route }
+import ./search { NewPath }
 import ./stock { Stock, Takeable }
 import ./stubs { Stub }
 import ./wiring { Inlet, TipId, Wiring }
@@ -10,7 +10,7 @@ import ./wiring { Inlet, TipId, Wiring }
 pub data Choice { serves: List<ApartmentId>, path: List<TipId> }
 
 // How repairs for the same apartment compare, if they serve as many named ones.
-data Candidate { has_no_splitter: Bool, route: Route, serves: List<ApartmentId> }
+data Candidate { has_no_splitter: Bool, path: NewPath, serves: List<ApartmentId> }
 
 Candidate is Ordered
 
@@ -22,7 +22,7 @@ pub fn next_repair(wiring: Wiring, stock: Stock, max_split: Nat) -> Choice? {
             .filter_map(stub => best_for(wiring, stock, stub, max_split, may_put_out))
             .min()
           else continue
-        return Choice { serves: best.serves, path: best.route.path }
+        return Choice { serves: best.serves, path: best.path.tips }
       }
     }
   }
@@ -48,32 +48,32 @@ fn best_for(
   // Unless the kept part has a splitter, the street is the last resort.
   has_splitter = stub.has_splitter(wiring)
   preferred = sources.filter(inlet => has_splitter or inlet.origin != :line)
-  if sparing_route(wiring, stock, stub, takeable, preferred) is some(route) {
-    return Candidate { has_no_splitter: false, route, serves: stub.serves }
+  if protecting_path(wiring, stock, stub, takeable, preferred) is some(path) {
+    return Candidate { has_no_splitter: false, path, serves: stub.serves }
   }
 
   street = sources.filter(inlet => not has_splitter and inlet.origin == :line)
-  route = try sparing_route(wiring, stock, stub, takeable, street)
-  Candidate { has_no_splitter: true, route, serves: stub.serves }
+  path = try protecting_path(wiring, stock, stub, takeable, street)
+  Candidate { has_no_splitter: true, path, serves: stub.serves }
 }
 
 // The street's cables and the lit splitters that takeable fibers lead to. This is much quicker than
 // a search, which matters because a stub that has no repair is tried again after each one that's
 // made.
 fn sources_in_reach(wiring: Wiring, stock: Stock, stub: Stub, takeable: Takeable) -> List<Inlet> {
-  var sources = List<Inlet>(), waiting = List<EnclosureId>()
+  var sources = List<Inlet>(), to_visit = List<EnclosureId>()
   var is_seen = SideTable<EnclosureId, Bool>.filled(wiring.inlets.items, false)
   for path in stub.paths {
-    for tip in path[stub.shortest - 1..] { waiting.push(wiring.enclosure_of(wiring.entry(tip))) }
+    for tip in path[stub.shortest - 1..] { to_visit.push(wiring.enclosure_of(wiring.entry(tip))) }
   }
 
-  while waiting.pop() is some(here) {
+  while to_visit.pop() is some(here) {
     if replace(edit is_seen[here], true) { continue }
     for inlet in wiring.inlets[here] {
       if inlet.origin is :enclosure(next) and is_seen[next] { continue }
       if not inlet.tips.any(tip => takeable[tip.fiber]) { continue }
       match inlet.origin {
-        :enclosure(next) => waiting.push(next)
+        :enclosure(next) => to_visit.push(next)
         :splitter(input) => if stock.splits.has(input) { sources.push(inlet) }
         :line => sources.push(inlet)
       }
@@ -83,45 +83,44 @@ fn sources_in_reach(wiring: Wiring, stock: Stock, stub: Stub, takeable: Takeable
   sources
 }
 
-// The cheapest route that leaves each spared apartment a lifeline. When the search takes from all
+// The cheapest path that leaves each protected apartment a lifeline. When the search takes from all
 // of one's lifelines, it's tried again without each of them in turn.
-fn sparing_route(
+fn protecting_path(
   wiring: Wiring,
   stock: Stock,
   stub: Stub,
   takeable: Takeable,
   sources: [Inlet],
-) -> Route? {
-  route = try cheapest_route(wiring, stub, takeable, copy sources)
-  lifelines = stock.stranded_by(wiring, stub.root(wiring), route.path) else return route
+) -> NewPath? {
+  path = try cheapest_path(wiring, stub, takeable, copy sources)
+  lifelines = stock.stranded_by(wiring, stub.root(wiring), path.tips) else return path
   lifelines
     .filter_map(lifeline => {
       var without_lifeline = copy takeable
       for fiber in lifeline { without_lifeline[fiber] = false }
-      sparing_route(wiring, stock, stub, without_lifeline, sources)
+      protecting_path(wiring, stock, stub, without_lifeline, sources)
     })
     .min()
 }
 
-// A lit splitter that serves nobody has a feed that may be taken, but not by a route that ends at
+// A lit splitter that serves nobody has a feed that may be taken, but not by a path that ends at
 // that splitter, which would go dark. When the search does that, the splitter is tried apart from
 // the rest.
-fn cheapest_route(
+fn cheapest_path(
   wiring: Wiring,
   stub: Stub,
   takeable: Takeable,
   take sources: List<Inlet>,
-) -> Route? {
-  var best: Route? = none
+) -> NewPath? {
+  var best: NewPath? = none
   while not sources.is_empty() {
-    route =
-      search.cheapest(wiring, stub, takeable, sources.flat_map(inlet => inlet.tips)) else break
-    source = route.path[route.path.size - 1]
+    path = search.cheapest(wiring, stub, takeable, sources.flat_map(inlet => inlet.tips)) else break
+    source = path.tips[path.tips.size - 1]
     feed = wiring.trace_back(source)[1..].map(tip => tip.fiber)
-    if not route.path.any(tip => feed.has(tip.fiber)) { return search.better(best, route) }
+    if not path.tips.any(tip => feed.has(tip.fiber)) { return search.better(best, path) }
 
     splitter = sources.remove(
-      sources.find_where(inlet => inlet.tips.has(source)) else panic("a route ends at a source")
+      sources.find_where(inlet => inlet.tips.has(source)) else panic("a path ends at a source")
     )
     var without_feed = copy takeable
     for fiber in feed { without_feed[fiber] = false }

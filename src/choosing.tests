@@ -4,11 +4,11 @@ fn chosen(
   lines: Str,
   max_split: u64 = 64,
   named: [Text] = ["A", "B", "C"],
-  spared: [Text] = [],
+  protected: [Text] = [],
 ) -> Text {
   net = network_of(lines)
   wiring = Wiring(net)
-  stock = Stock(wiring, apartments_named(net, named), apartments_named(net, spared))
+  stock = Stock(wiring, apartments_named(net, named), apartments_named(net, protected))
   choice = next_repair(wiring, stock, Nat.from_u64(max_split)) else return "none"
   names = choice.serves.map(id => net.apartments[id].name).join("")
   "{names}: {tip_names(net, wiring, choice.path)}"
@@ -97,7 +97,7 @@ test "may take the fiber that lights another splitter, if that serves nobody" {
     == "A: a.white.1 up.red.1 T.1"
 }
 
-test "a splitter whose feed would be the best route may still beat the others without it" {
+test "a splitter whose feed would be the best path may still beat the others without it" {
   expect chosen("""
     cable street from incoming to hall; tube blue 1
     cable roof from incoming to attic; tube blue 1
@@ -117,7 +117,7 @@ test "a splitter that's dark is no source" {
 
 // Mending would serve B by S.1 and up.red.1, and by road.blue.1 and up.red.2. For A, the first
 // output and the first whole riser fiber are as good as any, but they'd take from both.
-fn chosen_beside_lifelines(in_attic: Str, spared: [Text]) -> Text {
+fn chosen_beside_lifelines(in_attic: Str, protected: [Text]) -> Text {
   building = """
     cable street from incoming to hall; tube blue 1
     cable road from incoming to hall; tube blue 1; broken blue.1
@@ -129,14 +129,14 @@ fn chosen_beside_lifelines(in_attic: Str, spared: [Text]) -> Text {
     splice road.1.1 to up.1.2; splice S.2 to S.3; splice up.1.3 to up.1.4
     enclosure attic; splice up.1.3 to up.1.4; splice up.1.1-2 to b.1.{each("1-2", "2-1")}; {in_attic}
     """
-  chosen(building, named: ["A"], spared: spared)
+  chosen(building, named: ["A"], protected: protected)
 }
 
-test "takes the best of the routes that leave a spared apartment a lifeline" {
+test "takes the best of the paths that leave a protected apartment a lifeline" {
   expect chosen_beside_lifelines("", ["B", "C"]) == "A: a.white.1 up.red.2 S.2"
 }
 
-test "an apartment that isn't spared keeps no lifeline" {
+test "an apartment that isn't protected keeps no lifeline" {
   expect chosen_beside_lifelines("", ["C"]) == "A: a.white.1 up.red.2 S.1"
 }
 

@@ -161,10 +161,10 @@ pub fn Building.shine_on(self, take so_far: List<Exit>) -> List<List<Exit>> {
 // Everywhere that the incoming line's light comes out, whether or not an apartment lies beyond.
 pub fn Building.lit_exits(self) -> Set<Exit> {
   var lit = Set<Exit>()
-  var waiting = @fibers_in("incoming").flat_map(fiber => @shine_into(fiber, "incoming"))
-  while waiting.pop() is some(exit) {
+  var to_visit = @fibers_in("incoming").flat_map(fiber => @shine_into(fiber, "incoming"))
+  while to_visit.pop() is some(exit) {
     if lit.add(exit) and @mate(exit.place, exit.fiber) is some(mate) {
-      waiting += @shine_into(mate, exit.place)
+      to_visit += @shine_into(mate, exit.place)
     }
   }
 

@@ -24,22 +24,22 @@ data Before {
   mended: List<Beam>,
   unserved: List<Text>,
   wanting: List<Text>,  // The named apartments that are unserved.
-  spared: [Text],
+  protected: [Text],
 }
 
 pub fn plan(building: Building, named: [Text], max_split: Int) -> Text {
-  spared = building.mended().served()
-  (text, after) = plan_sparing(building, named, [], max_split)
-  if Set.of(after.mended().served()).has_all(Set.of(spared)) { return text }
-  plan_sparing(building, named, spared, max_split).0
+  protected = building.mended().served()
+  (text, after) = plan_protecting(building, named, [], max_split)
+  if Set.of(after.mended().served()).has_all(Set.of(protected)) { return text }
+  plan_protecting(building, named, protected, max_split).0
 }
 
-// After each repair, mending every break would serve those in `spared`. Also returns the building
-// as the plan leaves it.
-pub fn plan_sparing(
+// After each repair, mending every break would serve those in `protected`. Also returns the
+// building as the plan leaves it.
+pub fn plan_protecting(
   take building: Building,
   named: [Text],
-  spared: [Text],
+  protected: [Text],
   max_split: Int,
 ) -> (Text, Building) {
   var text = "", number = 0
@@ -53,7 +53,7 @@ pub fn plan_sparing(
       mended: building.mended().beams(),
       unserved,
       wanting,
-      spared,
+      protected,
     }
 
     (_, path) = before.repairs(max_split).min_by(repair => repair.0) else {
@@ -200,7 +200,7 @@ fn Before.count_served_by(self, path: Path, max_split: Int) -> Int? {
 
   if not new_paths_split_over(@building, after, max_split).is_empty() { return none }
   mended = after.mended()
-  if not Set.of(mended.served()).has_all(Set.of(@spared)) { return none }
+  if not Set.of(mended.served()).has_all(Set.of(@protected)) { return none }
   for taken in path.exits[path.kept..] {
     for name in @wanting {
       if @mended.any(beam => beam.passes(taken.fiber) and beam.ends_in(name))

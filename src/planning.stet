@@ -40,26 +40,26 @@ pub fn plan(survey: Survey, named: Set<ApartmentId>, max_split: Nat) -> Plan {
 // give it another path.
 fn draft_plan(net: Network, named: Set<ApartmentId>, max_split: Nat) -> Plan {
   start = Wiring(net)
-  spared = start.reached_once_mended(start.street)
-  (unsparing, after) = choose_repairs(start, named, Set(), max_split)
-  if after.reached_once_mended(after.street).has_all(spared) { return unsparing }
-  choose_repairs(start, named, spared, max_split).0
+  protected = start.reached_once_mended(start.street)
+  (unprotected, after) = choose_repairs(start, named, Set(), max_split)
+  if after.reached_once_mended(after.street).has_all(protected) { return unprotected }
+  choose_repairs(start, named, protected, max_split).0
 }
 
 // Also returns the wiring as the plan leaves it.
 fn choose_repairs(
   take start: Wiring,
   named: Set<ApartmentId>,
-  spared: Set<ApartmentId>,
+  protected: Set<ApartmentId>,
   max_split: Nat,
 ) -> (Plan, Wiring) {
-  var wiring = start, stock = Stock(wiring, named, spared), repairs = List<Repair>()
+  var wiring = start, stock = Stock(wiring, named, protected), repairs = List<Repair>()
   while choosing.next_repair(wiring, stock, max_split) is some(choice) {
     lit_inputs = stock.splits.keys()
     missing = missing_splices(wiring, choice.path)
     had_paths = Map.of(beyond_cuts(wiring, missing), id => (id, wiring.count_paths_once_mended(id)))
     steps = make_splices(edit wiring, missing)
-    stock = Stock(wiring, named, spared)
+    stock = Stock(wiring, named, protected)
     dark_inputs = lit_inputs.filter(input => not stock.splits.has(input))
     puts_out = dark_inputs.map(input => wiring.splitter_of(input)).sorted()
     gives_up = had_paths.keys().filter(id => wiring.count_paths_once_mended(id) < had_paths[id])

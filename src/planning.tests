@@ -54,13 +54,13 @@ test "where apartments are waiting on breaks, the plan is the model's" (seed: u6
 
 test "in many of 100 fixed snapped buildings, a plan has to protect an apartment that isn't named" {
   set_time_limit(120s)
-  sparing = List.filled_by(100, seed => u64(seed)).count(seed => {
+  count = List.filled_by(100, seed => u64(seed)).count(seed => {
     building = buildings.snapped(seed)
     named = some_apartments(building, seed)
-    compare(building, named, 64) != plan_model.plan_sparing(building, named, [], 64).0
+    compare(building, named, 64) != plan_model.plan_protecting(building, named, [], 64).0
   })
 
-  expect sparing >= 10
+  expect count >= 10
 }
 
 test "where splitters feed splitters, the plan is the model's" (seed: u64, limit: Limit) {
@@ -71,16 +71,16 @@ test "where splitters feed splitters, the plan is the model's" (seed: u64, limit
 
 test "in many of 300 fixed cascaded buildings, only a path with a break is over the limit" {
   set_time_limit(120s)
-  waiting = List.filled_by(300, seed => u64(seed)).count(seed => {
+  count = List.filled_by(300, seed => u64(seed)).count(seed => {
     building = buildings.cascaded(seed)
     named = some_apartments(building, seed)
     _ = compare(building, named, 9)
-    unlimited = plan_model.plan_sparing(building, named, [], 1000).1
+    unlimited = plan_model.plan_protecting(building, named, [], 1000).1
     weak = plan_model.new_paths_split_over(building, unlimited, 9)
     not weak.is_empty() and not unlimited.lit_beams().any(beam => weak.has(beam))
   })
 
-  expect waiting >= 10
+  expect count >= 10
 }
 
 // Follows the printed plan on the model, as the caretaker would, without asking how it was chosen.

@@ -61,17 +61,20 @@ pub fn carry_out(before: Survey, named: Set<ApartmentId>, max_split: Nat, plan: 
 
   var rehearsal = Rehearsal { net: before.net, in_use: Set() }, served = Set<ApartmentId>()
   for id: ApartmentId, _ in before.net.apartments {
-    if rehearsal.protect(before, id) { served.add(id) }
+    if rehearsal.mark_in_use(before, id) { served.add(id) }
   }
 
   for repair in plan.repairs {
-    if repair.serves.any(id => rehearsal.protect(before, id)) { fail Fault.misstates_who_is_served }
+    if repair.serves.any(id => rehearsal.mark_in_use(before, id)) {
+      fail Fault.misstates_who_is_served
+    }
+
     outputs = repair.puts_out.map(id => first_output(before.net, id))
     if not outputs.all(end => has_light(rehearsal.net, end)) { fail Fault.misstates_what_goes_dark }
     for step in repair.steps { rehearsal.take_step(step) }
     if outputs.any(end => has_light(rehearsal.net, end)) { fail Fault.misstates_what_goes_dark }
     for id in repair.serves {
-      if not rehearsal.protect(before, id) { fail Fault.misstates_who_is_served }
+      if not rehearsal.mark_in_use(before, id) { fail Fault.misstates_who_is_served }
       served.add(id)
     }
   }
@@ -152,7 +155,7 @@ fn first_output(net: Network, id: SplitterId) -> End {
 }
 
 // Marks the apartment's paths to the line as in use, and returns whether it has any.
-fn Rehearsal.protect(edit self, before: Survey, apartment: ApartmentId) -> Bool {
+fn Rehearsal.mark_in_use(edit self, before: Survey, apartment: ApartmentId) -> Bool {
   var has_path = false
   for earlier in before.traces(apartment) {
     now = tracing.trace_back(@net, earlier.path[0])

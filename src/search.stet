@@ -10,10 +10,10 @@ import ./wiring { TipId, Wiring }
 
 // In both of these, the order of the fields is the order in which a plan compares them.
 pub data Work { splices: Int = 0, cuts: Int = 0 }
-pub data Route { work: Work, path: List<TipId> }
+pub data NewPath { work: Work, tips: List<TipId> }
 
 pub Work is Ordered
-pub Route is Ordered
+pub NewPath is Ordered
 
 // A tip to splice to, and the work of lighting it and cutting it free.
 data Offer { work: Work, tip: TipId }
@@ -27,24 +27,24 @@ type Prices {
   unsettled: Heap<Offer> = Heap(),
 }
 
-// The route's path goes from the apartment to one of the sources that are takeable.
-pub fn cheapest(wiring: Wiring, stub: Stub, takeable: Takeable, sources: [TipId]) -> Route? {
+// The path goes from the apartment to one of the sources that are takeable.
+pub fn cheapest(wiring: Wiring, stub: Stub, takeable: Takeable, sources: [TipId]) -> NewPath? {
   prices = Prices(wiring, takeable, sources)
-  var best: Route? = none
+  var best: NewPath? = none
   for path in stub.paths {
     for size in stub.shortest..=path.size {
       offer = prices.new_splice_at(wiring, wiring.entry(path[size - 1])) else continue
       if best is some(known) and known.work < offer.work { continue }
-      route = Route { work: offer.work, path: path[..size] + prices.path_from(wiring, offer.tip) }
-      best = better(best, route)
+      found = NewPath { work: offer.work, tips: path[..size] + prices.path_from(wiring, offer.tip) }
+      best = better(best, found)
     }
   }
 
   best
 }
 
-pub fn better(take known: Route?, take route: Route) -> Route {
-  if known is some(other) and other < route { other } else { route }
+pub fn better(take known: NewPath?, take found: NewPath) -> NewPath {
+  if known is some(other) and other < found { other } else { found }
 }
 
 fn Work.freeing(self, wiring: Wiring, tip: TipId) -> Work {

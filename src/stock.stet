@@ -4,7 +4,7 @@ import ./network { ApartmentId }
 import ./wiring { FiberId, TipId, Wiring }
 
 // An unserved apartment's traces with every break mended, and the fibers that are held back for it.
-pub data Waiting { is_named: Bool, traces: List<List<TipId>>, fibers: List<FiberId> }
+pub data Unserved { is_named: Bool, traces: List<List<TipId>>, fibers: List<FiberId> }
 
 // The fibers of a path that would serve an apartment once every break was mended.
 pub type Lifeline = Set<FiberId>
@@ -12,15 +12,16 @@ pub type Lifeline = Set<FiberId>
 pub type Takeable = SideTable<FiberId, Bool>
 
 pub type Stock {
-  pub readonly unserved: Map<ApartmentId, Waiting> = Map(),
+  pub readonly unserved: Map<ApartmentId, Unserved> = Map(),
   // How many ways each lit splitter's outputs are split, by its input.
   pub readonly splits: Map<TipId, Frozen<Nat>> = Map(),
-  // The spared apartments that have several lifelines. A repair may take from all but one of them.
+  // The protected apartments that have several lifelines. A repair may take from all but one of
+  // them.
   lifelines: Map<ApartmentId, List<Lifeline>> = Map(),
   // It's unbroken, and serves nobody.
   is_idle: SideTable<FiberId, Bool>,
   // How many unserved apartments it's held back for.
-  waiting_count: SideTable<FiberId, Int>,
+  holder_count: SideTable<FiberId, Int>,
   // It's idle, and held back for nobody.
   is_free: Takeable = SideTable.new(),
   // It brings light to a splitter, which would go dark if it were taken.
@@ -30,15 +31,15 @@ pub type Stock {
 }
 
 // A named apartment's traces are all held back for it. Any other gets nothing, unless it's
-// `spared`, and then it just keeps a lifeline.
+// `protected`, and then it just keeps a lifeline.
 pub fn Stock.new(
   wiring: Wiring,
   named: Set<ApartmentId>,
-  spared: Set<ApartmentId> = Set(),
+  protected: Set<ApartmentId> = Set(),
 ) -> Stock {
   var stock = Stock {
     is_idle: SideTable.filled(wiring.fibers, true),
-    waiting_count: SideTable.filled(wiring.fibers, 0),
+    holder_count: SideTable.filled(wiring.fibers, 0),
     is_feed: SideTable.filled(wiring.fibers, false),
   }
 
@@ -53,24 +54,24 @@ pub fn Stock.new(
     apartment = ApartmentId(at)
     if is_served[apartment] { continue }
     traces = drops.map(tip => wiring.trace_back(tip))
-    var waiting = Waiting { is_named: named.has(apartment), traces, fibers: [] }
+    var unserved = Unserved { is_named: named.has(apartment), traces, fibers: [] }
     var lifelines = List<Lifeline>()
-    if not waiting.is_named and spared.has(apartment) {
-      lifelines = lifelines_among(wiring, waiting.traces)
+    if not unserved.is_named and protected.has(apartment) {
+      lifelines = lifelines_among(wiring, unserved.traces)
     }
 
-    for path in waiting.traces {
+    for path in unserved.traces {
       for tip in path {
-        if not (waiting.is_named or is_on_all(lifelines, tip.fiber)) { continue }
+        if not (unserved.is_named or is_on_all(lifelines, tip.fiber)) { continue }
         if last_counted[tip.fiber] == apartment { continue }
         last_counted[tip.fiber] = apartment
-        stock.waiting_count[tip.fiber] += 1
+        stock.holder_count[tip.fiber] += 1
         stock.is_free[tip.fiber] = false
-        waiting.fibers.push(tip.fiber)
+        unserved.fibers.push(tip.fiber)
       }
     }
 
-    stock.unserved[apartment] = waiting
+    stock.unserved[apartment] = unserved
     if lifelines.size > 1 { stock.lifelines[apartment] = lifelines }
   }
 
@@ -118,21 +119,21 @@ pub fn Stock.takeable(self, wiring: Wiring, root: TipId, may_put_out: Bool) -> T
   // The new path will lead to those apartments, so a fiber is theirs if nobody else waits on it.
   var counts = Map<FiberId, Int>()
   for apartment in apartments {
-    waiting = @unserved.get(apartment) else continue
-    for fiber in waiting.fibers { counts.increment(fiber) }
+    unserved = @unserved.get(apartment) else continue
+    for fiber in unserved.fibers { counts.increment(fiber) }
   }
 
   var takeable = if may_put_out { copy @is_free } else { copy @is_harmless }
   for fiber, count in counts {
     takeable[fiber] =
-      @is_idle[fiber] and count == @waiting_count[fiber] and (may_put_out or not @is_feed[fiber])
+      @is_idle[fiber] and count == @holder_count[fiber] and (may_put_out or not @is_feed[fiber])
   }
 
   for ray in onward { takeable[ray.tip.fiber] = false }
   takeable
 }
 
-// If a path of takeable fibers would strand a spared apartment, returns that one's lifelines.
+// If a path of takeable fibers would strand a protected apartment, returns that one's lifelines.
 pub fn Stock.stranded_by(self, wiring: Wiring, root: TipId, path: [TipId]) -> List<Lifeline>? {
   for apartment, lifelines in @lifelines {
     if lifelines.all(lifeline => path.any(tip => lifeline.has(tip.fiber)))

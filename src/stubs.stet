@@ -20,9 +20,9 @@ pub data Stub {
 // the one that's first in the report.
 pub fn in_order(wiring: Wiring, stock: Stock) -> List<Stub> {
   var stubs = List<Stub>(), by_input = Map<TipId, Stub>()
-  for apartment, waiting in stock.unserved {
+  for apartment, unserved in stock.unserved {
     var direct = Stub { serves: [apartment], named: [apartment] }
-    for whole in waiting.traces {
+    for whole in unserved.traces {
       path = whole[..whole.find_where(tip => not can_keep(wiring, tip)) else whole.size]
       if not path.is_empty() { direct.paths.push(up_to_splitter(wiring, path, 1)) }
       for at, tip in path {
@@ -30,7 +30,7 @@ pub fn in_order(wiring: Wiring, stock: Stock) -> List<Stub> {
         edit stub = by_input.get_or_insert_by(input, () => Stub { serves: [] })
         if stub.serves.last() == apartment { continue }
         stub.serves.push(apartment)
-        if not waiting.is_named { continue }
+        if not unserved.is_named { continue }
         if stub.named.is_empty() {
           stub.paths = [up_to_splitter(wiring, path, at + 1)]
           stub.shortest = at + 1
@@ -40,7 +40,7 @@ pub fn in_order(wiring: Wiring, stock: Stock) -> List<Stub> {
       }
     }
 
-    if waiting.is_named and not direct.paths.is_empty() { stubs.push(direct) }
+    if unserved.is_named and not direct.paths.is_empty() { stubs.push(direct) }
   }
 
   stubs += by_input.values().filter(stub => not stub.named.is_empty())

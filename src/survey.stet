@@ -153,8 +153,8 @@ pub fn Survey.use_of(self, end: End) -> Use {
   if not is_spliced(@net, end) { return :spare }
   if not in_the_dark.is_empty() { return :dark(in_the_dark) }
 
-  waiting = @apartments_past_breaks(end.fiber)
-  if waiting.is_empty() { :unused } else { :cut_off(waiting) }
+  past_breaks = @apartments_past_breaks(end.fiber)
+  if past_breaks.is_empty() { :unused } else { :cut_off(past_breaks) }
 }
 
 spec fn connects_to_nothing(net: Network, end: End) -> Bool {

@@ -43,9 +43,9 @@ pub spec fn is_lit(net: Network, end: End) -> Bool {
   any path: List<End> { reaches_line(net, path) and path[0] == end }
 }
 
-type Step = fed_by(End) | stop(Stop)
+type Upstream = fed_by(End) | stop(Stop)
 
-fn step_back(net: Network, end: End) -> Step {
+fn step_back(net: Network, end: End) -> Upstream {
   claim (result == :stop(:incoming)) == is_whole_between(net, end.fiber, :incoming, end.place)
   claim every source: End { (result == :fed_by(source)) == feeds(net, source, end) }
 

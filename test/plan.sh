@@ -40,7 +40,7 @@ test "$(grep -c '^  in ' plan)" -eq 500
 test "$(grep -c '^  in floor-0: splice ' plan)" -eq 500
 
 # Every street fiber feeds a splitter that's over the limit, so each repair has to put one out. It's
-# only made once every waiting apartment has been tried for a repair that doesn't.
+# only made once every unserved apartment has been tried for a repair that doesn't.
 awk 'BEGIN {
   print "cable street from incoming to floor-0"
   for (tube = 1; tube <= 42; tube++) print "tube blue 12"
