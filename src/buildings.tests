@@ -1,4 +1,9 @@
-// Buildings for the model: a small one with generated repairs, and any that a seed gives.
+// Buildings for the model, from five generators:
+// - `altered`: one small building, with generated splices and breaks.
+// - `generated`: any building, with every kind of cable, color and name.
+// - `cramped`: one that has much to repair, and few enough paths to try them all.
+// - `snapped`: one whose paths are mostly broken.
+// - `cascaded`: one whose splitters feed one another.
 import random { Rng }
 import ./model { Building, Exit, Piece, Tube, color_code }
 
@@ -23,7 +28,8 @@ const pieces: List<Piece> = [
   Piece { name: "T", from: "y", to: "y", outputs: 3 },
 ]
 
-// These serve every apartment. They're made last, wherever the repairs have left both ends free.
+// These serve every apartment. They're made last, wherever the alterations have left both ends
+// free.
 const first_wiring: List<(Text, Text, Text)> = [
   ("x", "street.1.1", "S.in"),
   ("x", "S.1", "a.1.1"),
@@ -34,14 +40,14 @@ const first_wiring: List<(Text, Text, Text)> = [
   ("y", "T.3", "c.1.1"),
 ]
 
-pub type Choice = Int where 0 <= it < 29
+pub type Position = Int where 0 <= it < 29
 pub type Length = Int where 1 <= it <= 3
-pub type Repair = splice(in_x: Bool, Choice, Choice, Length) | snap(Choice)
+pub type Alteration = splice(in_x: Bool, Position, Position, Length) | snap(Position)
 
-pub fn repaired(repairs: [Repair]) -> Building {
+pub fn altered(alterations: [Alteration]) -> Building {
   var building = Building { enclosures: ["x", "y"], pieces }
-  for repair in repairs {
-    match repair {
+  for alteration in alterations {
+    match alteration {
       :splice(in_x, one, other, length) => {
         place = if in_x { "x" } else { "y" }
         ends = building.fibers_in(place)
@@ -53,8 +59,8 @@ pub fn repaired(repairs: [Repair]) -> Building {
           )
         }
       }
-      :snap(choice) => {
-        fiber = pieces.flat_map(piece => piece.fibers())[choice]
+      :snap(position) => {
+        fiber = pieces.flat_map(piece => piece.fibers())[position]
         if not building.piece_of(fiber).is_splitter() { building.broken.push(fiber) }
       }
     }
@@ -119,22 +125,22 @@ fn pick<T: Copy>(edit rng: Rng, choices: [T]) -> T {
 // Feeds, risers and drops, and then a few cables between any two places, listed in any order.
 fn any_cables(edit rng: Rng, enclosures: [Text]) -> List<Piece> {
   apartments = doors.map(door => "apartment {door}")
-  var routes = List<List<Text>>()
-  for _ in 0..rng.between(1, 2) { routes.push(["incoming", pick(edit rng, enclosures)]) }
+  var spans = List<List<Text>>()
+  for _ in 0..rng.between(1, 2) { spans.push(["incoming", pick(edit rng, enclosures)]) }
   for at in 1..enclosures.size {
-    routes.push([pick(edit rng, enclosures[..at]), enclosures[at]])
+    spans.push([pick(edit rng, enclosures[..at]), enclosures[at]])
   }
 
   for _ in 0..rng.between(1, 9) {
-    routes.push([pick(edit rng, enclosures), pick(edit rng, apartments)])
+    spans.push([pick(edit rng, enclosures), pick(edit rng, apartments)])
   }
 
   anywhere = enclosures + apartments[..2] + ["incoming", "nowhere"]
-  for _ in 0..rng.below(4) { routes.push(rng.sample(anywhere, 2)) }
+  for _ in 0..rng.below(4) { spans.push(rng.sample(anywhere, 2)) }
 
-  rng.shuffle(edit routes)
+  rng.shuffle(edit spans)
   var cables = List<Piece>()
-  for at, edit ends in routes {
+  for at, edit ends in spans {
     rng.shuffle(edit ends)
     tubes = List.filled_by(pick(edit rng, [1, 1, 1, 2, 3]), _ => any_tube(edit rng))
     cables.push(Piece { name: "c{at}", from: ends[0], to: ends[1], tubes })
@@ -184,20 +190,20 @@ fn lead_light_on(edit building: Building, edit rng: Rng, step_limit: Int) {
 pub fn cramped(seed: u64) -> Building {
   var rng = random.new(seed)
   enclosures = List.filled_by(rng.between(2, 4), at => "box-{at + 1}")
-  var routes = List<List<Text>>()
-  for _ in 0..rng.between(1, 2) { routes.push(["incoming", pick(edit rng, enclosures)]) }
+  var spans = List<List<Text>>()
+  for _ in 0..rng.between(1, 2) { spans.push(["incoming", pick(edit rng, enclosures)]) }
   for at in 1..enclosures.size {
-    routes.push([pick(edit rng, enclosures[..at]), enclosures[at]])
+    spans.push([pick(edit rng, enclosures[..at]), enclosures[at]])
   }
 
-  routes.push(rng.sample(enclosures + ["nowhere"], 2))
+  spans.push(rng.sample(enclosures + ["nowhere"], 2))
   for _ in 0..rng.between(2, 8) {
-    routes.push([pick(edit rng, enclosures), "apartment {pick(edit rng, doors[..5])}"])
+    spans.push([pick(edit rng, enclosures), "apartment {pick(edit rng, doors[..5])}"])
   }
 
-  rng.shuffle(edit routes)
+  rng.shuffle(edit spans)
   var building = Building { enclosures, pieces: [] }
-  for at, edit ends in routes {
+  for at, edit ends in spans {
     rng.shuffle(edit ends)
     sizes: List<Int> = match rng.below(if enclosures.size == 2 { 5 } else { 4 }) {
       0 | 1 => [1]
@@ -226,7 +232,7 @@ pub fn cramped(seed: u64) -> Building {
   }
 
   for _ in 0..rng.below(4) {
-    building.broken.push(pick(edit rng, pick(edit rng, building.pieces[..routes.size]).fibers()))
+    building.broken.push(pick(edit rng, pick(edit rng, building.pieces[..spans.size]).fibers()))
   }
 
   building
@@ -271,17 +277,17 @@ fn lead_a_drop_back(edit building: Building, edit rng: Rng) {
 pub fn snapped(seed: u64) -> Building {
   var rng = random.new(seed)
   enclosures = List.filled_by(rng.between(2, 3), at => "box-{at + 1}")
-  var routes: List<(Text, Text, Int)> = [("incoming", "box-1", rng.between(1, 2))]
+  var spans: List<(Text, Text, Int)> = [("incoming", "box-1", rng.between(1, 2))]
   for at in 1..enclosures.size {
-    routes.push((enclosures[at - 1], enclosures[at], rng.between(2, 4)))
+    spans.push((enclosures[at - 1], enclosures[at], rng.between(2, 4)))
   }
 
   for door in doors[..rng.between(2, 4)] {
-    routes.push((pick(edit rng, enclosures[1..]), "apartment {door}", rng.between(1, 3)))
+    spans.push((pick(edit rng, enclosures[1..]), "apartment {door}", rng.between(1, 3)))
   }
 
   var building = Building { enclosures, pieces: [] }
-  for at, (from, to, size) in routes {
+  for at, (from, to, size) in spans {
     tube = Tube { color: "red", coats: color_code[..size] }
     building.pieces.push(Piece { name: "c{at}", from, to, tubes: [tube] })
   }

@@ -1,4 +1,5 @@
-// Plans as the ticket words it: by listing every new path, and trying each on the model's building.
+// Plans by the rules in README.md and NOTES.md, the slow way: it lists every new path, and tries
+// each on the model's building. It calls nothing of the planner's.
 import ./model { Beam, Building, Exit, Piece }
 
 // Its exits go from the apartment toward the line, and the first `kept` of them are the kept part.

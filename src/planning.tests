@@ -141,12 +141,12 @@ test "in any building, following the plan does what it says and harms nobody" (
   }
 }
 
-test "after any repairs, following the plan does what it says and harms nobody" (
-  repairs: List<buildings.Repair>,
+test "after any alterations, following the plan does what it says and harms nobody" (
+  alterations: List<buildings.Alteration>,
   limit: Limit?,
   seed: u64,
 ) {
-  building = buildings.repaired(repairs)
+  building = buildings.altered(alterations)
   follow(building, building.apartments(), limit else 64)
   follow(building, some_apartments(building, seed), limit else 64)
 }

@@ -1,5 +1,5 @@
 // Compares what can be read from the finished sheets and the report with the model.
-import ./buildings { Repair }
+import ./buildings { Alteration }
 import ./listing
 import ./model { Beam, Building, Exit }
 import ./network { EnclosureId }
@@ -260,10 +260,10 @@ fn check(building: Building) -> Text {
   output
 }
 
-test "after any repairs, the sheets and the report show what the model does" (
-  repairs: List<Repair>,
+test "after any alterations, the sheets and the report show what the model does" (
+  alterations: List<Alteration>,
 ) {
-  _ = check(buildings.repaired(repairs))
+  _ = check(buildings.altered(alterations))
 }
 
 test "in any building, the sheets and the report show what the model does" (seed: u64) {
