@@ -42,7 +42,7 @@ fn best_for(
   takeable = stock.takeable(wiring, stub.root(wiring), may_put_out)
   sources = sources_in_reach(wiring, stock, stub, takeable).filter(inlet => {
     :splitter(input) = inlet.origin else return true
-    stock.splits[input].mul(split).compare(max_split) <= 0
+    stock.light.splits[input].mul(split).compare(max_split) <= 0
   })
 
   // Unless the kept part has a splitter, the street is the last resort.
@@ -74,7 +74,7 @@ fn sources_in_reach(wiring: Wiring, stock: Stock, stub: Stub, takeable: Takeable
       if not inlet.tips.any(tip => takeable[tip.fiber]) { continue }
       match inlet.origin {
         :enclosure(next) => to_visit.push(next)
-        :splitter(input) => if stock.splits.has(input) { sources.push(inlet) }
+        :splitter(input) => if stock.light.splits.has(input) { sources.push(inlet) }
         :line => sources.push(inlet)
       }
     }

@@ -55,12 +55,12 @@ fn choose_repairs(
 ) -> (Plan, Wiring) {
   var wiring = start, stock = Stock(wiring, named, protected), repairs = List<Repair>()
   while choosing.next_repair(wiring, stock, max_split) is some(choice) {
-    lit_inputs = stock.splits.keys()
+    lit_inputs = stock.light.splits.keys()
     missing = missing_splices(wiring, choice.path)
     had_paths = Map.of(beyond_cuts(wiring, missing), id => (id, wiring.count_paths_once_mended(id)))
     steps = make_splices(edit wiring, missing)
     stock = Stock(wiring, named, protected)
-    dark_inputs = lit_inputs.filter(input => not stock.splits.has(input))
+    dark_inputs = lit_inputs.filter(input => not stock.light.splits.has(input))
     puts_out = dark_inputs.map(input => wiring.splitter_of(input)).sorted()
     gives_up = had_paths.keys().filter(id => wiring.count_paths_once_mended(id) < had_paths[id])
     repairs.push(Repair { serves: choice.serves, steps, puts_out, gives_up })

@@ -1,10 +1,15 @@
-// What there is to repair with: the fibers and outputs that may be taken, and where there's light.
-import big { Nat }
+// What there is to repair with: who's unserved, and which fibers and outputs a repair may take.
+import ./light { Light }
 import ./network { ApartmentId }
 import ./wiring { FiberId, TipId, Wiring }
 
-// An unserved apartment's traces with every break mended, and the fibers that are held back for it.
-pub data Unserved { is_named: Bool, traces: List<List<TipId>>, fibers: List<FiberId> }
+pub data Unserved {
+  is_named: Bool,
+  // From each of its drop's fibers, with every break mended.
+  traces: List<List<TipId>>,
+  // The fibers that are held back for it, each listed once.
+  held: List<FiberId> = [],
+}
 
 // The fibers of a path that would serve an apartment once every break was mended.
 pub type Lifeline = Set<FiberId>
@@ -12,75 +17,75 @@ pub type Lifeline = Set<FiberId>
 pub type Takeable = SideTable<FiberId, Bool>
 
 pub type Stock {
-  pub readonly unserved: Map<ApartmentId, Unserved> = Map(),
-  // How many ways each lit splitter's outputs are split, by its input.
-  pub readonly splits: Map<TipId, Frozen<Nat>> = Map(),
-  // The protected apartments that have several lifelines. A repair may take from all but one of
-  // them.
+  pub readonly light: Light,
+  pub readonly unserved: Map<ApartmentId, Unserved>,
+  // The protected apartments that have several lifelines. A repair may take from all but one.
   lifelines: Map<ApartmentId, List<Lifeline>> = Map(),
-  // It's unbroken, and serves nobody.
-  is_idle: SideTable<FiberId, Bool>,
-  // How many unserved apartments it's held back for.
+  // How many unserved apartments each fiber is held back for.
   holder_count: SideTable<FiberId, Int>,
-  // It's idle, and held back for nobody.
-  is_free: Takeable = SideTable.new(),
-  // It brings light to a splitter, which would go dark if it were taken.
-  is_feed: SideTable<FiberId, Bool>,
-  // It's free, and isn't a feed.
-  is_harmless: Takeable = SideTable.new(),
+  // What `may_take` says of each fiber, for a repair that leads to none of its holders. These are
+  // kept for speed: `takeable` may run for every stub before each repair, and copying a table is
+  // much quicker than asking about every fiber again.
+  takeable_with_feeds: Takeable = SideTable.new(),
+  takeable_without_feeds: Takeable = SideTable.new(),
 }
 
-// A named apartment's traces are all held back for it. Any other gets nothing, unless it's
-// `protected`, and then it just keeps a lifeline.
+// A `protected` apartment has to keep a lifeline, though it may not be named.
 pub fn Stock.new(
   wiring: Wiring,
   named: Set<ApartmentId>,
   protected: Set<ApartmentId> = Set(),
 ) -> Stock {
+  light = Light(wiring)
   var stock = Stock {
-    is_idle: SideTable.filled(wiring.fibers, true),
+    unserved: find_unserved(wiring, light, named),
+    light,
     holder_count: SideTable.filled(wiring.fibers, 0),
-    is_feed: SideTable.filled(wiring.fibers, false),
   }
 
-  for tip in wiring.tips {
-    if tip.is_broken { stock.is_idle[tip.fiber] = false }
-  }
+  stock.hold_back(wiring, protected)
+  stock.takeable_with_feeds = stock.takeable_by_anyone(wiring, may_put_out: true)
+  stock.takeable_without_feeds = stock.takeable_by_anyone(wiring, may_put_out: false)
+  stock
+}
 
-  is_served = stock.note_light(wiring)
-  stock.is_free = stock.is_idle
-  var last_counted = SideTable<FiberId, ApartmentId?>.filled(wiring.fibers, none)
+fn find_unserved(
+  wiring: Wiring,
+  light: Light,
+  named: Set<ApartmentId>,
+) -> Map<ApartmentId, Unserved> {
+  var unserved = Map<ApartmentId, Unserved>()
   for at, drops in wiring.drops.items {
     apartment = ApartmentId(at)
-    if is_served[apartment] { continue }
+    if light.is_served[apartment] { continue }
     traces = drops.map(tip => wiring.trace_back(tip))
-    var unserved = Unserved { is_named: named.has(apartment), traces, fibers: [] }
-    var lifelines = List<Lifeline>()
-    if not unserved.is_named and protected.has(apartment) {
-      lifelines = lifelines_among(wiring, unserved.traces)
-    }
+    unserved[apartment] = Unserved { is_named: named.has(apartment), traces }
+  }
 
+  unserved
+}
+
+// A named apartment holds every fiber of its traces. Any other holds nothing, unless it's
+// protected, and then just the fibers that are on all of its lifelines.
+fn Stock.hold_back(edit self, wiring: Wiring, protected: Set<ApartmentId>) {
+  // An apartment's traces may meet at a splitter. This keeps it from holding the fibers before
+  // that twice, and is quicker than a set for each apartment.
+  var last_holder = SideTable<FiberId, ApartmentId?>.filled(wiring.fibers, none)
+  for apartment, edit unserved in @unserved {
+    needs_lifeline = not unserved.is_named and protected.has(apartment)
+    lifelines = if needs_lifeline { lifelines_among(wiring, unserved.traces) } else { [] }
     for path in unserved.traces {
       for tip in path {
         if not (unserved.is_named or is_on_all(lifelines, tip.fiber)) { continue }
-        if last_counted[tip.fiber] == apartment { continue }
-        last_counted[tip.fiber] = apartment
-        stock.holder_count[tip.fiber] += 1
-        stock.is_free[tip.fiber] = false
-        unserved.fibers.push(tip.fiber)
+        if last_holder[tip.fiber] == apartment { continue }
+        last_holder[tip.fiber] = apartment
+        @holder_count[tip.fiber] += 1
+        unserved.held.push(tip.fiber)
       }
     }
 
-    stock.unserved[apartment] = unserved
-    if lifelines.size > 1 { stock.lifelines[apartment] = lifelines }
+    if lifelines.size > 1 { @lifelines[apartment] = lifelines }
   }
-
-  stock.is_harmless = stock.is_free
-  for at, is_feed in stock.is_feed.items {
-    if is_feed { stock.is_harmless[FiberId(at)] = false }
-  }
-
-  stock
 }
 
 fn lifelines_among(wiring: Wiring, traces: [List<TipId>]) -> List<Lifeline> {
@@ -91,24 +96,28 @@ fn is_on_all(lifelines: [Lifeline], fiber: FiberId) -> Bool {
   not lifelines.is_empty() and lifelines.all(lifeline => lifeline.has(fiber))
 }
 
-// Returns which apartments are served.
-fn Stock.note_light(edit self, wiring: Wiring) -> SideTable<ApartmentId, Bool> {
-  var is_served = SideTable<ApartmentId, Bool>.filled(wiring.drops.items, false)
-  for start in wiring.street {
-    for ray in wiring.shine_into(start, is_mended: false) {
-      tip = wiring.tips[ray.tip]
-      if ray.reaches_apartment { @is_idle[tip.fiber] = false }
-      if ray.feeds_splitter { @is_feed[tip.fiber] = true }
-      if tip.place is :apartment(id) { is_served[id] = true }
-      if tip.kind is :output(input) and not @splits.has(input) { @splits[input] = ray.split }
-    }
-  }
-
-  is_served
+// A repair may take a fiber that's whole and serves nobody, if its new path will lead to everyone
+// who holds that fiber. It puts out a lit splitter just if it takes a feed.
+fn Stock.may_take(
+  self,
+  wiring: Wiring,
+  fiber: FiberId,
+  holders_reached: Int,
+  may_put_out: Bool,
+) -> Bool {
+  not wiring.is_broken[fiber]
+    and not @light.is_in_use[fiber]
+    and holders_reached == @holder_count[fiber]
+    and (may_put_out or not @light.is_feed[fiber])
 }
 
-// What a repair may take if its kept part goes back to `root`. It puts out a lit splitter just if
-// it takes a feed.
+fn Stock.takeable_by_anyone(self, wiring: Wiring, may_put_out: Bool) -> Takeable {
+  Takeable {
+    items: List.filled_by(wiring.fibers.size, at => @may_take(wiring, FiberId(at), 0, may_put_out)),
+  }
+}
+
+// What a repair may take if its kept part goes back to `root`.
 pub fn Stock.takeable(self, wiring: Wiring, root: TipId, may_put_out: Bool) -> Takeable {
   onward = wiring.shine_into(root, is_mended: true).filter(ray => ray.reaches_apartment)
   var apartments = Set<ApartmentId>()
@@ -116,19 +125,18 @@ pub fn Stock.takeable(self, wiring: Wiring, root: TipId, may_put_out: Bool) -> T
     if ray.tip.place is :apartment(id) { apartments.add(id) }
   }
 
-  // The new path will lead to those apartments, so a fiber is theirs if nobody else waits on it.
-  var counts = Map<FiberId, Int>()
+  var holders_reached = Map<FiberId, Int>()
   for apartment in apartments {
     unserved = @unserved.get(apartment) else continue
-    for fiber in unserved.fibers { counts.increment(fiber) }
+    for fiber in unserved.held { holders_reached.increment(fiber) }
   }
 
-  var takeable = if may_put_out { copy @is_free } else { copy @is_harmless }
-  for fiber, count in counts {
-    takeable[fiber] =
-      @is_idle[fiber] and count == @holder_count[fiber] and (may_put_out or not @is_feed[fiber])
+  var takeable = if may_put_out { copy @takeable_with_feeds } else { copy @takeable_without_feeds }
+  for fiber, count in holders_reached {
+    takeable[fiber] = @may_take(wiring, fiber, count, may_put_out)
   }
 
+  // The kept part needs the fibers by which it leads to an apartment.
   for ray in onward { takeable[ray.tip.fiber] = false }
   takeable
 }

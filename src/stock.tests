@@ -69,5 +69,5 @@ test "knows who's unserved, and how far each lit splitter's light is split" {
     """)
   stock = Stock(Wiring(net), net.all_apartments())
   expect stock.unserved.keys().map(id => net.apartments[id].name) == ["A", "C"]
-  expect stock.splits.values().map(split => split.decimal()) == ["2", "4"]
+  expect stock.light.splits.values().map(split => split.decimal()) == ["2", "4"]
 }

@@ -51,7 +51,7 @@ pub fn in_order(wiring: Wiring, stock: Stock) -> List<Stub> {
 pub fn Stub.rank(self) -> (Int, Int) { (-@named.size, Int(@named[0])) }
 
 fn can_keep(wiring: Wiring, tip: TipId) -> Bool {
-  not tip.is_broken and wiring.entry(tip).place is :enclosure(_)
+  not wiring.is_broken[tip.fiber] and wiring.entry(tip).place is :enclosure(_)
 }
 
 // The first `shortest` tips, and the cable fibers that follow them.

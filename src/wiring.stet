@@ -11,13 +11,7 @@ pub type TipId = index of Wiring.tips
 
 pub type Kind = cable(far: TipId) | input(outputs: List<TipId>) | output(input: TipId)
 
-pub data Tip {
-  fiber: FiberId,
-  place: Place,
-  kind: Kind,
-  is_broken: Bool = false,
-  mate: TipId? = none,
-}
+pub data Tip { fiber: FiberId, place: Place, kind: Kind, mate: TipId? = none }
 
 // A cable or a splitter that could bring light into an enclosure, and the tips where it would.
 pub data Inlet { origin: Origin, tips: List<TipId> }
@@ -25,6 +19,7 @@ pub type Origin = line | enclosure(EnclosureId) | splitter(input: TipId)
 
 pub type Wiring {
   pub readonly fibers: List<Fiber> = [],
+  pub readonly is_broken: SideTable<FiberId, Bool> = SideTable.new(),
   pub readonly tips: List<Tip> = [],
   pub readonly street: List<TipId> = [],
   pub readonly drops: SideTable<ApartmentId, List<TipId>>,
@@ -55,13 +50,7 @@ fn Wiring.add_cable(edit self, net: Network, id: CableId) {
   var at_from = List<TipId>(), at_to = List<TipId>()
   for fiber in net.fibers(:cable(id)) {
     (from, to) = (TipId(@tips.size), TipId(@tips.size + 1))
-    tip = Tip {
-      fiber: @add_fiber(fiber),
-      place: cable.from,
-      kind: :cable(to),
-      is_broken: net.broken.has(fiber),
-    }
-
+    tip = Tip { fiber: @add_fiber(net, fiber), place: cable.from, kind: :cable(to) }
     @tips += [tip, Tip { ..tip, place: cable.to, kind: :cable(from) }]
     at_from.push(from)
     at_to.push(to)
@@ -87,14 +76,15 @@ fn Wiring.add_splitter(edit self, net: Network, id: SplitterId, enclosure: Enclo
   outputs = List.filled_by(net.splitters[id].outputs, at => TipId(Int(input) + 1 + at))
   for leg in net.fibers(:splitter(id)) {
     kind = if leg.group is :input(_) { Kind.input(outputs) } else { Kind.output(input) }
-    @tips.push(Tip { fiber: @add_fiber(leg), place: :enclosure(enclosure), kind })
+    @tips.push(Tip { fiber: @add_fiber(net, leg), place: :enclosure(enclosure), kind })
   }
 
   @inlets[enclosure].push(Inlet { origin: :splitter(input), tips: outputs })
 }
 
-fn Wiring.add_fiber(edit self, fiber: Fiber) -> FiberId {
+fn Wiring.add_fiber(edit self, net: Network, fiber: Fiber) -> FiberId {
   @fibers.push(fiber)
+  @is_broken.push(net.broken.has(fiber))
   FiberId.at(@fibers, @fibers.size - 1)
 }
 
@@ -204,7 +194,7 @@ pub fn Wiring.reached_once_mended(self, starts: [TipId]) -> Set<ApartmentId> {
 fn Wiring.add_rays(self, edit rays: List<Ray>, entry: TipId, source: Size?, is_mended: Bool) {
   so_far = if source is some(at) { rays[at].split } else { Frozen.of(Nat.from_u64(1)) }
   match entry.kind {
-    :cable(tip) => if is_mended or not tip.is_broken {
+    :cable(tip) => if is_mended or not @is_broken[tip.fiber] {
       rays.push(Ray { tip, split: so_far, source, reaches_apartment: tip.place is :apartment(_) })
     }
     :input(outputs) => {
