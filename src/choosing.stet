@@ -1,42 +1,55 @@
-// Chooses the next repair, by the preferences that README.md lists.
+// Chooses the next repair: of those that may be made, the best by preferences.stet.
 import big { Nat }
 import ./network { ApartmentId, EnclosureId }
-import ./search { NewPath }
+import ./preferences { NewPath, Priority }
+import ./search
 import ./stock { Stock, Takeable }
 import ./stubs { Stub }
-import ./wiring { Inlet, TipId, Wiring }
+import ./wiring { Inlet, Wiring }
 
-// The path goes from an apartment to the incoming line, or to an output of a lit splitter.
-pub data Choice { serves: List<ApartmentId>, path: List<TipId> }
+pub data Choice { serves: List<ApartmentId>, path: NewPath }
 
-// How repairs for the same apartment compare, if they serve as many named ones.
-data Candidate { has_no_splitter: Bool, path: NewPath, serves: List<ApartmentId> }
+// A search that may have to be made, for the stub that's at this position.
+data Attempt { priority: Priority, stub_at: Size }
 
-Candidate is Ordered
-
+// Searching is slow, so it goes in order of priority, and stops at the first that has a repair.
 pub fn next_repair(wiring: Wiring, stock: Stock, max_split: Nat) -> Choice? {
-  for serving_as_many in stubs.in_order(wiring, stock).chunks_by(stub => stub.named.size) {
-    for may_put_out in [false, true] {
-      for rivals in serving_as_many.chunks_by(stub => stub.rank()) {
-        best = rivals
-            .filter_map(stub => best_for(wiring, stock, stub, max_split, may_put_out))
-            .min()
-          else continue
-        return Choice { serves: best.serves, path: best.path.tips }
-      }
-    }
+  candidates = stubs.of_named(wiring, stock)
+  for tied in attempts_in_order(candidates).chunks_by(attempt => attempt.priority) {
+    choices = tied.filter_map(attempt => {
+      stub = candidates[attempt.stub_at]
+      path = try best_path(wiring, stock, stub, attempt.priority.may_put_out, max_split)
+      Choice { serves: stub.serves, path }
+    })
+
+    if choices.min_by(choice => choice.path) is some(best) { return best }
   }
 
   none
 }
 
-fn best_for(
+// Whether a repair puts out a splitter depends on its path, so each stub has two attempts: one that
+// leaves the feeds of lit splitters alone, and one that may take them. The second is only reached
+// if the first found nothing, so any path that it finds does put one out.
+fn attempts_in_order(candidates: [Stub]) -> List<Attempt> {
+  var attempts = List<Attempt>()
+  for may_put_out in [false, true] {
+    for stub_at, stub in candidates {
+      attempts.push(Attempt { priority: stub.priority(may_put_out), stub_at })
+    }
+  }
+
+  attempts.sort_by(attempt => attempt.priority)
+  attempts
+}
+
+fn best_path(
   wiring: Wiring,
   stock: Stock,
   stub: Stub,
-  max_split: Nat,
   may_put_out: Bool,
-) -> Candidate? {
+  max_split: Nat,
+) -> NewPath? {
   split = stub.split(wiring)
   if split.compare(max_split) > 0 { return none }
   takeable = stock.takeable(wiring, stub.root(wiring), may_put_out)
@@ -45,16 +58,15 @@ fn best_for(
     stock.light.splits[input].mul(split).compare(max_split) <= 0
   })
 
-  // Unless the kept part has a splitter, the street is the last resort.
-  has_splitter = stub.has_splitter(wiring)
-  preferred = sources.filter(inlet => has_splitter or inlet.origin != :line)
-  if protecting_path(wiring, stock, stub, takeable, preferred) is some(path) {
-    return Candidate { has_no_splitter: false, path, serves: stub.serves }
+  if stub.has_splitter(wiring) {
+    return protecting_path(wiring, stock, stub, takeable, sources)
   }
 
-  street = sources.filter(inlet => not has_splitter and inlet.origin == :line)
-  path = try protecting_path(wiring, stock, stub, takeable, street)
-  Candidate { has_no_splitter: true, path, serves: stub.serves }
+  // With no splitter in the kept part, preference 4 makes the street the last resort.
+  splitters = sources.filter(inlet => inlet.origin != :line)
+  street = sources.filter(inlet => inlet.origin == :line)
+  protecting_path(wiring, stock, stub, takeable, splitters)
+    else protecting_path(wiring, stock, stub, takeable, street)
 }
 
 // The street's cables and the lit splitters that takeable fibers lead to. This is much quicker than

@@ -11,7 +11,7 @@ fn chosen(
   stock = Stock(wiring, apartments_named(net, named), apartments_named(net, protected))
   choice = next_repair(wiring, stock, Nat.from_u64(max_split)) else return "none"
   names = choice.serves.map(id => net.apartments[id].name).join("")
-  "{names}: {tip_names(net, wiring, choice.path)}"
+  "{names}: {tip_names(net, wiring, choice.path.tips)}"
 }
 
 const attic = """

@@ -56,7 +56,7 @@ fn choose_repairs(
   var wiring = start, stock = Stock(wiring, named, protected), repairs = List<Repair>()
   while choosing.next_repair(wiring, stock, max_split) is some(choice) {
     lit_inputs = stock.light.splits.keys()
-    missing = missing_splices(wiring, choice.path)
+    missing = missing_splices(wiring, choice.path.tips)
     had_paths = Map.of(beyond_cuts(wiring, missing), id => (id, wiring.count_paths_once_mended(id)))
     steps = make_splices(edit wiring, missing)
     stock = Stock(wiring, named, protected)

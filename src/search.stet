@@ -4,16 +4,10 @@
 // doesn't have to look out for a fiber that's used twice, or a cut that's counted twice. A path
 // like that has two new splices in one enclosure, and a shortcut there would need fewer.
 import ./network { EnclosureId }
+import ./preferences { NewPath, Work }
 import ./stock { Takeable }
 import ./stubs { Stub }
 import ./wiring { TipId, Wiring }
-
-// In both of these, the order of the fields is the order in which a plan compares them.
-pub data Work { splices: Int = 0, cuts: Int = 0 }
-pub data NewPath { work: Work, tips: List<TipId> }
-
-pub Work is Ordered
-pub NewPath is Ordered
 
 // A tip to splice to, and the work of lighting it and cutting it free.
 data Offer { work: Work, tip: TipId }
@@ -27,7 +21,8 @@ type Prices {
   unsettled: Heap<Offer> = Heap(),
 }
 
-// The path goes from the apartment to one of the sources that are takeable.
+// The path goes from the apartment to one of the sources that are takeable. The search goes by
+// preferences 5 to 7, so the sources have to tie in preference 4.
 pub fn cheapest(wiring: Wiring, stub: Stub, takeable: Takeable, sources: [TipId]) -> NewPath? {
   prices = Prices(wiring, takeable, sources)
   var best: NewPath? = none
@@ -35,8 +30,9 @@ pub fn cheapest(wiring: Wiring, stub: Stub, takeable: Takeable, sources: [TipId]
     for size in stub.shortest..=path.size {
       offer = prices.new_splice_at(wiring, wiring.entry(path[size - 1])) else continue
       if best is some(known) and known.work < offer.work { continue }
-      found = NewPath { work: offer.work, tips: path[..size] + prices.path_from(wiring, offer.tip) }
-      best = better(best, found)
+      tips = path[..size] + prices.path_from(wiring, offer.tip)
+      has_no_splitter = not tips.any(tip => tip.kind is :output(_))
+      best = better(best, NewPath { has_no_splitter, work: offer.work, tips })
     }
   }
 
@@ -47,12 +43,12 @@ pub fn better(take known: NewPath?, take found: NewPath) -> NewPath {
   if known is some(other) and other < found { other } else { found }
 }
 
-fn Work.freeing(self, wiring: Wiring, tip: TipId) -> Work {
-  Work { ..self, cuts: @cuts + if tip.mate is none { 0 } else { 1 } }
+fn after_freeing(work: Work, wiring: Wiring, tip: TipId) -> Work {
+  Work { ..work, cuts: work.cuts + if tip.mate is none { 0 } else { 1 } }
 }
 
-fn Work.splicing_to(self, wiring: Wiring, entry: TipId) -> Work {
-  Work { ..self, splices: @splices + 1 }.freeing(wiring, entry)
+fn after_splicing(work: Work, wiring: Wiring, entry: TipId) -> Work {
+  after_freeing(Work { ..work, splices: work.splices + 1 }, wiring, entry)
 }
 
 // Dijkstra's algorithm, over the enclosures.
@@ -69,7 +65,7 @@ fn Prices.new(wiring: Wiring, takeable: Takeable, sources: [TipId]) -> Prices {
     for inlet in wiring.inlets[here] {
       if inlet.origin is not :enclosure(_) { continue }
       for tip in inlet.tips {
-        prices.spread(wiring, takeable, wiring.entry(tip), offer.work.splicing_to(wiring, tip))
+        prices.spread(wiring, takeable, wiring.entry(tip), after_splicing(offer.work, wiring, tip))
       }
     }
   }
@@ -83,7 +79,7 @@ fn Prices.spread(edit self, wiring: Wiring, takeable: Takeable, first: TipId, wo
   while takeable[tip.fiber] and tip.place is :enclosure(here) {
     if @of_tip[tip] is some(known) and known <= work { return }
     @of_tip[tip] = work
-    offer = Offer { work: work.freeing(wiring, tip), tip }
+    offer = Offer { work: after_freeing(work, wiring, tip), tip }
     if not (@best_in[here] is some(best) and best < offer) {
       @best_in[here] = offer
       @unsettled.push(offer, (a, b) => a < b)
@@ -98,7 +94,7 @@ fn Prices.spread(edit self, wiring: Wiring, takeable: Takeable, first: TipId, wo
 // The best tip to splice to this one, with all the work that it takes to bring light in here.
 fn Prices.new_splice_at(self, wiring: Wiring, entry: TipId) -> Offer? {
   offer = try @best_in[wiring.enclosure_of(entry)]
-  Offer { ..offer, work: offer.work.splicing_to(wiring, entry) }
+  Offer { ..offer, work: after_splicing(offer.work, wiring, entry) }
 }
 
 // Of the cheapest paths from this tip to a source, the one whose tips come first.

@@ -6,7 +6,7 @@ fn path_in(lines: Str) -> Text {
   net = network_of(lines)
   wiring = Wiring(net)
   stock = Stock(wiring, net.all_apartments())
-  stub = stubs.in_order(wiring, stock)[0]
+  stub = stubs.of_named(wiring, stock).sorted_by(each => each.priority(may_put_out: true))[0]
   takeable = stock.takeable(wiring, stub.root(wiring), may_put_out: true)
   path =
     cheapest(wiring, stub, takeable, [tip_named(net, wiring, "street.blue.1")]) else return "none"

@@ -1,6 +1,7 @@
 // The parts of unserved apartments' paths that a repair could keep.
 import big { Nat }
 import ./network { ApartmentId }
+import ./preferences { Priority }
 import ./stock { Stock }
 import ./wiring { TipId, Wiring }
 
@@ -16,9 +17,7 @@ pub data Stub {
   shortest: Size = 1,
 }
 
-// The stubs of named apartments. Those that serve the most of them come first, and then those of
-// the one that's first in the report.
-pub fn in_order(wiring: Wiring, stock: Stock) -> List<Stub> {
+pub fn of_named(wiring: Wiring, stock: Stock) -> List<Stub> {
   var stubs = List<Stub>(), by_input = Map<TipId, Stub>()
   for apartment, unserved in stock.unserved {
     var direct = Stub { serves: [apartment], named: [apartment] }
@@ -44,11 +43,12 @@ pub fn in_order(wiring: Wiring, stock: Stock) -> List<Stub> {
   }
 
   stubs += by_input.values().filter(stub => not stub.named.is_empty())
-  stubs.sort_by(stub => stub.rank())
   stubs
 }
 
-pub fn Stub.rank(self) -> (Int, Int) { (-@named.size, Int(@named[0])) }
+pub fn Stub.priority(self, may_put_out: Bool) -> Priority {
+  Priority { minus_served: -@named.size, may_put_out, apartment: @named[0] }
+}
 
 fn can_keep(wiring: Wiring, tip: TipId) -> Bool {
   not wiring.is_broken[tip.fiber] and wiring.entry(tip).place is :enclosure(_)

@@ -4,7 +4,8 @@ import ./helpers { box_with, tip_names }
 fn stubs_in(lines: Str) -> List<Text> {
   net = box_with(lines)
   wiring = Wiring(net)
-  in_order(wiring, Stock(wiring, net.all_apartments())).map(stub => {
+  found = of_named(wiring, Stock(wiring, net.all_apartments()))
+  found.sorted_by(stub => stub.priority(may_put_out: true)).map(stub => {
     names = stub.serves.map(id => net.apartments[id].name).join("")
     paths = stub.paths.map(path => {
       (least, more) = (path[..stub.shortest], path[stub.shortest..])
