@@ -5,6 +5,7 @@ import ./network { ApartmentId, End, Network, SplitterId }
 import ./rehearsal
 import ./stock { Stock }
 import ./survey { Survey }
+import ./warnings { AtRisk }
 import ./wiring { TipId, Wiring }
 
 pub type Step = cut(End, End) | splice(End, End)
@@ -55,29 +56,20 @@ fn choose_repairs(
 ) -> (Plan, Wiring) {
   var wiring = start, stock = Stock(wiring, named, protected), repairs = List<Repair>()
   while choosing.next_repair(wiring, stock, max_split) is some(choice) {
-    lit_inputs = stock.light.splits.keys()
     missing = missing_splices(wiring, choice.path.tips)
-    had_paths = Map.of(beyond_cuts(wiring, missing), id => (id, wiring.count_paths_once_mended(id)))
+    at_risk = AtRisk(wiring, stock.light, missing)
     steps = make_splices(edit wiring, missing)
     stock = Stock(wiring, named, protected)
-    dark_inputs = lit_inputs.filter(input => not stock.light.splits.has(input))
-    puts_out = dark_inputs.map(input => wiring.splitter_of(input)).sorted()
-    gives_up = had_paths.keys().filter(id => wiring.count_paths_once_mended(id) < had_paths[id])
-    repairs.push(Repair { serves: choice.serves, steps, puts_out, gives_up })
+    repairs.push(Repair {
+      serves: choice.serves,
+      steps,
+      puts_out: at_risk.gone_dark(wiring, stock.light),
+      gives_up: at_risk.left_with_fewer_paths(wiring),
+    })
   }
 
-  short_of_light = served_only_weakly(wiring, max_split)
+  short_of_light = warnings.short_of_light(wiring, max_split)
   (Plan { repairs, unserved: stock.unserved.keys(), short_of_light }, wiring)
-}
-
-fn served_only_weakly(wiring: Wiring, max_split: Nat) -> List<ApartmentId> {
-  var weak = Set<ApartmentId>(), strong = Set<ApartmentId>()
-  for ray in wiring.street.flat_map(start => wiring.shine_into(start, is_mended: false)) {
-    :apartment(id) = ray.tip.place else continue
-    if ray.split.compare(max_split) > 0 { weak.add(id) } else { strong.add(id) }
-  }
-
-  weak.difference(strong).keys().sorted()
 }
 
 // Each outlet and the entry that it has to be joined to. The path starts at the apartment, but
@@ -90,19 +82,6 @@ fn missing_splices(wiring: Wiring, path: [TipId]) -> List<(TipId, TipId)> {
   }
 
   missing
-}
-
-// The apartments that could lose a path to the cuts that these splices need, in the report's order.
-// Light may cross a cut splice in either direction.
-fn beyond_cuts(wiring: Wiring, missing: [(TipId, TipId)]) -> List<ApartmentId> {
-  var cut_ends = List<TipId>()
-  for (outlet, entry) in missing {
-    for tip in [outlet, entry] {
-      if wiring.tips[tip].mate is some(mate) { cut_ends += [tip, mate] }
-    }
-  }
-
-  wiring.reached_once_mended(cut_ends).keys().sorted()
 }
 
 fn make_splices(edit wiring: Wiring, missing: [(TipId, TipId)]) -> List<Step> {
