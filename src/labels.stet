@@ -1,7 +1,7 @@
 // The words on a sheet.
 import unicode
 import unicode/wrapping
-import ./listing { apartment_key }
+import ./naming { apartment_key }
 import ./network { ApartmentId, CableId, Fiber, Network, Part, Place }
 import ./references { place_name }
 import ./survey { Survey, Use }

@@ -1,6 +1,7 @@
 // Reads the caretaker's listing as a Network. README.md describes the format.
 import unicode
 import ./colors { Coat }
+import ./naming
 import ./network {
   Apartment, ApartmentId, Cable, CableId, Enclosure, EnclosureId, End, Fiber, Network, Place,
   Splitter, SplitterId, Tube,
@@ -11,7 +12,8 @@ import ./sections { Line, Section }
 // No standard for passive optical networks splits a line further than this.
 const max_outputs = 256
 
-// The keys of the maps come from `unicode.name_key`, so that names match whatever their case.
+// The keys of the maps come from `naming.apartment_key` or `unicode.name_key`, so that names match
+// in either case.
 type Reader {
   network: Network = Network {},
   apartments: Map<Text, ApartmentId> = Map(),
@@ -179,8 +181,11 @@ fn Reader.place(edit self, line: Line, words: [Text]) -> Place {
     ["incoming"] => :incoming
     ["nowhere"] => :nowhere
     ["apartment", name] => {
-      check_apartment_name(line, name)
-      key = apartment_key(name)
+      if not naming.is_apartment_name(name) {
+        fail line.mistake("an apartment's name can't have a comma or an unprintable character")
+      }
+
+      key = naming.apartment_key(name)
       if not @apartments.has(key) {
         @network.apartments.push(Apartment { name })
         @apartments[key] = ApartmentId.at(@network.apartments, @network.apartments.size - 1)
@@ -222,24 +227,6 @@ fn parse_coats(line: Line, words: [Text]) -> List<Coat> {
 fn not_a_color(word: Str) -> Text {
   names = colors.Color.all.map(color => color.name).join(", ")
   "{word} isn't one of the colors: {names}"
-}
-
-// Doors have numbers such as 2.01 and 3/4. A comma would read as two apartments in a label.
-fn check_apartment_name(line: Line, name: Str) {
-  for at, c in name.char_list() {
-    if c == ',' or not (unicode.is_printable(c) or (at > 0 and is_joiner(c))) {
-      fail line.mistake("an apartment's name can't have a comma or an unprintable character")
-    }
-  }
-}
-
-// The zero-width non-joiner and joiner, which Persian and Indian words are spelled with.
-fn is_joiner(c: Char) -> Bool { c is '\u{200c}' | '\u{200d}' }
-
-// `name_key` would turn ß into ss, but Weiß and Weiss may be neighbors.
-pub fn apartment_key(name: Str) -> Text {
-  bare = unicode.split_where(name, is_joiner).join("")
-  unicode.split_where(bare, c => c is 'ß' | 'ẞ').map(unicode.name_key).join("ß")
 }
 
 const reserved_words: List<Text> = ["apartment", "incoming", "nowhere", "to"]

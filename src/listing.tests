@@ -1,5 +1,5 @@
 // Returns the first mistake in a listing whose lines are separated by semicolons.
-fn mistake_in(lines: Str) -> Text {
+pub fn mistake_in(lines: Str) -> Text {
   _ = parse(lines.replace(";", "\n")) catch e { return "{e.line_number}: {e.message}" }
   "no mistake"
 }
@@ -116,27 +116,7 @@ test "broken fibers" {
     == "3: expected: broken TUBE.FIBERS"
 }
 
-test "an apartment is named as on its door" {
-  cable = "cable c from incoming to apartment"
-  expect mistake_in("{cable} {each("2.01", "3/4", "#7", "Süd")};tube red 1") == "no mistake"
-  expect mistake_in("cable c from apartment to to nowhere;tube red 1") == "no mistake"
-  expect mistake_in("{cable} to;tube red 1") == "no mistake"
-  expect mistake_in("{cable} {each("1,2", "1\u{1b}")}").starts_with("1: an apartment's name can't")
-}
-
-test "the only unprintable characters in an apartment's name are joiners, and not at its start" {
-  cable = "cable c from incoming to apartment"
-  for code in 0..0x3000 {
-    c = Char.of(u32(code)) else panic("these are characters")
-    if unicode.is_printable(c) or c.is_space() { continue }
-    is_joiner = code == 0x200c or code == 0x200d
-    expect (mistake_in("{cable} 1{c}A;tube red 1") == "no mistake") == is_joiner
-    expect (mistake_in("{cable} 1A{c};tube red 1") == "no mistake") == is_joiner
-    expect mistake_in("{cable} {c}1A;tube red 1").starts_with("1: an apartment's name can't")
-  }
-}
-
-test "other kinds of name can't have a joiner" {
+test "only an apartment's name can have a joiner" {
   name = "a{each("\u{200c}", "\u{200d}")}b"
   lines = each(
     "enclosure {name}",
@@ -163,42 +143,6 @@ test "a name can have whatever South and Southeast Asian words are spelled with"
 test "a name can't hide an invisible mark" {
   expect mistake_in("enclosure a{each("\u{fe0f}", "\u{34f}", "\u{200b}")}")
     .contains("can't be a name")
-}
-
-// Ways to write some letters, each with the small letters that a reader takes it for.
-const spellings: List<(Text, Text)> = [
-  ("", ""),
-  ("s", "s"),
-  ("S", "s"),
-  ("ſ", "s"),
-  ("ss", "ss"),
-  ("SS", "ss"),
-  ("ß", "ß"),
-  ("ẞ", "ß"),
-  ("ﬆ", "st"),
-  ("T", "t"),
-  ("u", "u"),
-  ("ü", "ü"),
-  ("U\u{308}", "ü"),
-  ("\u{200c}", ""),
-  ("u\u{200d}\u{308}", "ü"),
-  ("Σ", "σ"),
-  ("ς", "σ"),
-]
-
-test "two names are one apartment just if they have the same letters, and ß is a letter of its own" {
-  names = spellings.flat_map(one => spellings.map(next => ("1{one.0}{next.0}", "1{one.1}{next.1}")))
-  var text = ""
-  for at, (written, _) in names {
-    text += "cable c{at} from incoming to apartment {written}\ntube red 1\n"
-  }
-
-  net = parse(text)
-  for at, (written, letters) in names {
-    :apartment(id) = net.cables[at].to else panic("each cable goes to an apartment")
-    first_alike = names.first_where(name => name.1 == letters) else panic("it's like itself")
-    expect (written, net.apartments[id].name) == (written, first_alike.0)
-  }
 }
 
 test "in other names than an apartment's, ß matches ss" {
