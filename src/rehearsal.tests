@@ -1,5 +1,4 @@
 import ./helpers { box_with, end_named }
-import ./planning { Repair }
 
 // A is served, and C would be if its drop were mended. A repair is who it serves and then its
 // steps.
