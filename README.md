@@ -1,42 +1,126 @@
 # Apartment fiber splice sheets
 
-Reads a caretaker's listing of a building's fiber network, and draws one SVG for each junction
-enclosure. Straight runs of splices fold into bands, and the exceptions are routed one by one. Each
-fiber is labeled with the apartments that it serves, or as spare, unused, dark or broken. One that a
-break keeps from an apartment reads "cut off from 2C", so that nobody takes it unawares. A plan may take
-such a fiber, and says so if that costs the apartment a path.
+This program is for the caretaker of an apartment building whose fiber network has been repaired by
+many hands. You list the cables, splitters and splices in a text file. The program draws a sheet for
+each junction enclosure, which shows what is spliced to what and whom each fiber serves. It reports
+which apartments are connected to the incoming line, and it can plan repairs for those that aren't.
 
-    stet build -o tmp/splice-sheets
-    tmp/splice-sheets examples/linden-court.txt --out tmp/sheets
+## An example
 
-That saves basement.svg, floor-1.svg and so on, and prints each apartment's path, or where it stops:
+This listing is examples/mill-lane.txt. A fiber from the street is split two ways in the hall, and goes
+up a riser to two apartments. One of the riser's fibers is broken.
 
-    2D  served      drop-2D.white.1 < riser-2.blue.4 < riser-1.blue.8 < S1.8 < street.blue.1 < incoming line
-    2E  NOT SERVED  drop-2E.white.1 < riser-2.blue.5 < riser-1.blue.9, which isn't spliced in basement
+```
+building Mill Lane 4
 
-Give `-` as the listing to read standard input. The exit code is 1 for a mistake in the listing, such
-as an end that's spliced twice, and 2 for a wrong option or a file that can't be read or saved.
+cable street from incoming to hall
+  tube blue 2
+cable riser from hall to landing
+  tube blue 4
+  tube orange red green blue yellow  # an old tube, with colors of its own
+  broken blue.2
+cable drop-2A from landing to apartment 2A
+  tube white 1
+cable drop-2B from landing to apartment 2B
+  tube white 1
 
-Nothing is removed from the folder. Each other `.svg` file there is named on standard error, which
-doesn't change the exit code:
+enclosure hall Under the stairs
+  splitter S1 1:2
+  splice street.blue.1 to S1.in
+  splice S1.1-2 to riser.blue.1-2
 
-    splice-sheets: attic.svg isn't from this listing, and may be out of date
+enclosure landing
+  splice riser.blue.1 to drop-2A.white.1
+  splice riser.blue.orange to drop-2B.white.1
+```
+
+Build the program and run it, from the top of this project:
+
+```
+stet build -o tmp/splice-sheets
+tmp/splice-sheets examples/mill-lane.txt --out tmp/sheets
+```
+
+It saves hall.svg and landing.svg in tmp/sheets, and you can open them in a browser. It also prints
+this report, which follows each apartment's path back to the incoming line, or to where it stops:
+
+```
+2A  served      drop-2A.white.1 < riser.blue.1 < S1.1 < street.blue.1 < incoming line
+2B  NOT SERVED  drop-2B.white.1 < riser.blue.2, which is broken
+1 of 2 apartments served
+```
+
+For a larger building, try examples/linden-court.txt. Give `-` as the listing to read standard input.
+The exit code is 1 for a mistake in the listing, such as an end that's spliced twice. It's 2 for a wrong
+option, or for a file that can't be read or saved.
+
+Nothing is removed from the folder. Each other `.svg` file there gets a warning on standard error that
+it "isn't from this listing, and may be out of date". That doesn't change the exit code.
+
+## Reading a sheet
+
+Straight runs of splices fold into bands, and the exceptions are routed one by one. Each fiber is
+labeled with the apartments that it serves, or else as spare, unused, dark, broken or cut off, and a key
+on the sheet explains those words. A fiber that a break keeps from an apartment reads "cut off from 2B",
+so that nobody takes it unawares.
+
+## Writing a listing
+
+Cables and enclosures can come in any order, and indenting is optional. A `#` at the start of a line,
+or with spaces around it, begins a comment.
+
+| Line | Meaning |
+|-|-|
+| `building NAME` | Goes on every sheet. It's optional. |
+| `cable NAME from PLACE to PLACE` | A place is an enclosure's name, `apartment NAME`, `incoming` for the incoming line, or `nowhere` for an abandoned end. Either end can come first. |
+| `tube COLOR COUNT` | Under a cable: a tube of up to 24 fibers in the standard (TIA-598) colors. |
+| `tube COLOR COLOR...` | Under a cable: a tube, and then the color of each of its fibers. |
+| `broken TUBE.FIBERS` | Under a cable: fibers that carry no light. |
+| `enclosure NAME LOCATION` | Gets the sheet NAME.svg. The location is any words, or none. |
+| `splitter NAME 1:OUTPUTS` | Under an enclosure: a splitter with 2 to 256 outputs. |
+| `splice FIBERS to FIBERS` | Under an enclosure: joins the first to the first, and so on. |
+
+In a splice, a cable's fibers are `CABLE.TUBE.FIBERS`. The tube is a color or a number, and the fibers
+are a color, a number or a range such as `1-4` or `4-1`. A splitter's legs are `S1.in`, `S1.3` or
+`S1.1-8`.
+
+The colors are blue, orange, green, brown, slate (gray, grey), white, red, black, yellow, violet
+(purple), rose (pink), aqua (turquoise) and clear. A fiber with ring marks is written `blue+ring`.
+
+Names match whatever their case, so Weiss and WEISS are one apartment. That has two limits:
+
+- Turkish ı doesn't match I, and İ doesn't match i, so Yıldız isn't YILDIZ.
+- In an apartment's name, ß and ẞ match each other but not ss or SS, so Weiß isn't Weiss. In other
+  names, ß does match ss.
+
+An apartment's name may have a zero-width non-joiner or joiner (U+200C or U+200D) anywhere but at its
+start, as Persian names often do. They take no width, and don't count in matching, here or in `--only`.
+The name is shown as it was first written.
 
 ## Planning repairs
 
 With `--plan`, the report is followed by the cuts and splices that would serve the unserved
 apartments. The sheets and the report still show the building as it's listed.
 
-    Repair 1 serves 2B
-      in hall: cut S1.2 from riser.blue.2
-      in hall: splice S1.2 to riser.blue.3
-      in landing: cut drop-2B.white.1 from riser.blue.2
-      in landing: splice riser.blue.3 to drop-2B.white.1
-    No repair found for 3A, 3C
-    2 of 4 apartments would be served
+```
+tmp/splice-sheets examples/mill-lane.txt --out tmp/sheets --plan
+```
 
-Carry them out in order. The steps go from the line toward the apartment, and a splice names the
-line's side first.
+```
+2A  served      drop-2A.white.1 < riser.blue.1 < S1.1 < street.blue.1 < incoming line
+2B  NOT SERVED  drop-2B.white.1 < riser.blue.2, which is broken
+1 of 2 apartments served
+
+Repair 1 serves 2B
+  in hall: cut S1.2 from riser.blue.2
+  in hall: splice S1.2 to riser.blue.3
+  in landing: cut drop-2B.white.1 from riser.blue.2
+  in landing: splice riser.blue.3 to drop-2B.white.1
+2 of 2 apartments would be served
+```
+
+Carry the repairs out in order. The steps go from the line toward the apartment, and a splice names the
+line's side first. Any apartments that the plan can't serve are listed after "No repair found for".
 
 A repair keeps an unbroken part of one of an apartment's paths, if only one fiber of its drop. From
 there it takes cable fibers to the incoming line, or to an output of a lit splitter.
@@ -65,23 +149,15 @@ the most apartments that could be served.
 
 ### A plan's warnings
 
-A repair may take the feed of a lit splitter that serves nobody. Its steps are then followed by a line
-for each splitter that it puts out, in the listing's order:
-
-      in landing: S1 goes dark
-
-A repair may also take a fiber that reads "cut off from 1A", such as the broken second line of an
-apartment that's served. If it leaves any apartments with fewer paths to the incoming line than they had
-just before, counting breaks as mended, it ends with a line that names them all. That doesn't affect
-which repair is chosen.
-
-      gives up a broken path to 1A
-
-An apartment may be served, in the building as the plan leaves it, but only by paths that are split more
-than the limit. It still counts as served, and gets no repair. Just before its last line, the plan
-names every such apartment, whether `--only` does or not:
-
-    Too little light for 1A, 1B
+- **"in landing: S1 goes dark".** A repair may take the feed of a lit splitter that serves nobody. Its
+  steps are then followed by such a line for each splitter that it puts out, in the listing's order.
+- **"gives up a broken path to 1A".** A repair may take a fiber that reads "cut off from 1A", such as
+  the broken second line of an apartment that's served. If it leaves any apartments with fewer paths to
+  the incoming line than they had just before, counting breaks as mended, it ends with one line that
+  names them all. That doesn't affect which repair is chosen.
+- **"Too little light for 1A".** An apartment may be served, in the building as the plan leaves it, but
+  only by paths that are split more than the limit. It still counts as served, and gets no repair. Just
+  before its last line, the plan names every such apartment, whether `--only` does or not.
 
 ### Planning for some apartments
 
@@ -94,160 +170,62 @@ unknown is a wrong option, so nothing is saved.
 - A repair may take a fiber or output that leads to an unserved apartment that isn't named.
 - But an apartment that would be served once every break was mended still would be, named or not. If
   the plan would take that away, it's made again, with each repair leaving every such apartment a
-  path. That takes about twice as long. It can take far longer if twenty or more separate routes would
+  path. That takes about twice as long. It can take far longer if twenty or more separate new paths would
   each take from both paths of another such apartment, since each of those doubles the search.
-
-## The listing
-
-```
-building Mill Lane 4
-
-cable street from incoming to hall
-  tube blue 4
-cable riser from hall to landing
-  tube blue 12
-  tube orange red green blue yellow  # an old cable, with colors of its own
-  broken blue.3
-cable drop-1 from landing to apartment 1
-  tube white 2
-
-enclosure hall Under the stairs
-  splitter S1 1:8
-  splice street.blue.1 to S1.in
-  splice S1.1-8 to riser.blue.1-8
-
-enclosure landing
-  splice riser.blue.orange to drop-1.white.1
-```
-
-Cables and enclosures can come in any order, and indenting is optional. A `#` at the start of a line,
-or with spaces around it, begins a comment.
-
-| Line | Meaning |
-|-|-|
-| `building NAME` | Goes on every sheet. It's optional. |
-| `cable NAME from PLACE to PLACE` | A place is an enclosure's name, `apartment NAME`, `incoming` for the incoming line, or `nowhere` for an abandoned end. Either end can come first. |
-| `tube COLOR COUNT` | Under a cable: a tube of up to 24 fibers in the standard (TIA-598) colors. |
-| `tube COLOR COLOR...` | Under a cable: a tube, and then the color of each of its fibers. |
-| `broken TUBE.FIBERS` | Under a cable: fibers that carry no light. |
-| `enclosure NAME LOCATION` | Gets the sheet NAME.svg. The location is any words, or none. |
-| `splitter NAME 1:OUTPUTS` | Under an enclosure: a splitter with 2 to 256 outputs. |
-| `splice FIBERS to FIBERS` | Under an enclosure: joins the first to the first, and so on. |
-
-In a splice, a cable's fibers are `CABLE.TUBE.FIBERS`. The tube is a color or a number, and the fibers
-are a color, a number or a range such as `1-4` or `4-1`. A splitter's legs are `S1.in`, `S1.3` or
-`S1.1-8`.
-
-Names match whatever their case, so Weiss and WEISS are one apartment. In an apartment's name, ß and ẞ
-match each other but not ss or SS, so Weiß is another apartment. In other names, ß does match ss.
-
-An apartment's name may have a zero-width non-joiner or joiner (U+200C or U+200D) anywhere but at its
-start, as Persian names often do. They take no width, and don't count in matching, here or in `--only`.
-The name is shown as it was first written.
-
-The colors are blue, orange, green, brown, slate (gray, grey), white, red, black, yellow, violet
-(purple), rose (pink), aqua (turquoise) and clear. A fiber with ring marks is written `blue+ring`.
 
 ## What's proved
 
-These hold for every building, in any run that doesn't stop with a panic. They're about what the
-program works out, so "counts as" doesn't cover the words on a sheet. Reading the listing, drawing the
-sheets and printing the report are only tested.
+The proofs hold for every building, in any run that doesn't stop with a panic. They cover what the
+program works out, and not the words that it draws or prints.
 
 - No fiber end is spliced twice, and two free ends in one enclosure can always be joined.
-- An apartment counts as served if, and only if, an unbroken path joins one of its fibers to the
-  incoming line.
-- A fiber counts as serving all the apartments whose unbroken paths it's on, and no others. So one
-  that's in use never counts as spare, unused, cut off, dark or broken.
-- A fiber that would serve an apartment once every break was mended never counts as unused or spare.
-  If it counts as cut off, that apartment is among those it names. For a splitter's leg, the proof
-  assumes that the leg is spliced only in its own enclosure.
-- A fiber counts as a spare just if it serves nobody, isn't broken and has no splice at either end.
-  For a splitter's input, none of that splitter's legs may be spliced either.
-- Among fibers that serve nobody, just those listed as broken count as broken.
-- If a cable between two enclosures carries light just one way, it counts as bringing light in where
-  that comes out, and not at its other end. No cable counts as bringing light from an apartment. The
-  direction of a dark cable, or one that's lit both ways, is only tested.
-- The report picks an apartment's first path that reaches the line, or else a longest. Only the
-  picking is proved. That it picks among that apartment's own paths, in order, is only tested.
-- Each splice of an enclosure's cables and splitters is in just one band, or stands alone, and no
-  splice is made up.
-- A band holds only consecutive fibers joined in matching order. That it's as long as it can be is
-  only tested.
-- Each fiber of a tube gets one row, in numbered order from the top down, with its own use and splice.
-  That every tube is on its sheet is only tested.
+- An apartment counts as served if, and only if, an unbroken path joins it to the incoming line.
+- A fiber counts as serving just the apartments whose unbroken paths it's on. Any other counts as broken
+  just if it's listed so, and as a spare just if it's whole and has no splice at either end. A
+  splitter's input is a spare only if none of that splitter's legs is spliced.
+- A fiber that would serve an apartment once every break was mended never counts as unused or spare,
+  and if it counts as cut off, it names that apartment. For a splitter's leg, the proof assumes that
+  the leg is spliced only in its own enclosure.
+- A cable between two enclosures that carries light just one way counts as bringing it in at just the
+  end where it comes out. No cable counts as bringing light from an apartment.
+- Of the paths that it's given, the report picks the first that reaches the line, or else a longest.
+- Each splice of an enclosure's cables and splitters is in just one band, or stands alone, and no splice
+  is made up. A band holds only consecutive fibers joined in matching order.
+- Each fiber of a tube gets one row, in numbered order, with its own use and splice.
+- The program changes files only by making folders and saving sheets.
 
-**Plans aren't proved to be right.** Each one is checked before it's printed, as "What's checked as it
-runs" describes. It's proved that no plan skips that check, and that the check refuses a plan which:
+**Plans aren't proved to be right.** Instead, each is rehearsed on a copy of the network before it's
+printed, and a panic stops one that breaks a rule. It's proved that no plan skips the rehearsal. Judging
+by its own copy, the rehearsal is proved to refuse a plan that:
 
 - is wrong about who's left unserved,
+- leaves a splitter dark that was lit at the start, with no repair naming it,
 - takes away the last path of an apartment that would be served once every break was mended,
-- leaves any apartment with a new path that's split more than the limit, counting breaks as mended,
-- leaves a splitter dark that was lit at the start, with no repair naming it, or
+- leaves any apartment with a new path that's split more than the limit, counting breaks as mended, or
 - has a repair that lists no named apartment.
-
-The first four are judged on the check's own copy of the building. That it carries out every step on
-that copy is only tested. So is the rest of the check, including that nobody's service is interrupted.
-It's also only tested that every plan passes, that the check is given the right limit and each
-splitter's right enclosure, and that `--only` finds the right apartments.
-
-The compiler also checks that the program changes files only by making folders and saving sheets.
-That it saves under just the listed enclosures' names is only tested.
 
 ## What's only tested
 
-One test reads each sheet back by following its lines, and compares the sheets and the report with a
-separate model. Its generated buildings have up to four enclosures, several feeds and drops, and
-tubes of up to 26 fibers, in standard colors or their own. It covers:
+Everything else is only tested. `stet prove` runs the proofs, and `stet test --scripts` runs the tests.
 
-- That every fiber and tube is drawn, in its own color and with that color's name, and with the right
-  rings, loose ends and break marks.
-- The words and style of each label and the words of each heading. That includes telling dark fibers
-  from unused and cut-off ones, just who is named after "dark, to", "broken, to" and "cut off from",
-  and naming nobody twice.
-- That the key has a line for each fiber's marking, and that what it says is true of that fiber.
-  Another test checks the sample and the meaning on every line of the key.
-- That every splice is drawn once, between its two fibers, in the longest band that it can be in.
-- That routes never run along each other, that cables don't overlap, and that no cable has most of
-  its splices turning back, leaving aside those to a splitter's input or to itself.
-- That a Hebrew or Arabic name on a sheet is kept apart from the words after it.
-- Each printed path, and the reason where one stops.
+- **The listing and the files.** Examples and generated cases cover reading a listing, its mistakes,
+  matching names there and in `--only`, and saving under just the enclosures' names.
+- **The sheets and the report.** In generated buildings of up to four enclosures, a test reads each sheet
+  back by following its lines, and compares the sheets and the report with a separate model. That covers
+  colors, labels, headings, the key and the layout, that every tube is drawn and every band is as long
+  as it can be, and that each apartment's own path is printed.
+- **Which plan is made, and its warnings.** In small generated buildings, the whole plan is compared with
+  that of a model which tries every path. In larger ones, the model follows the printed steps, to see
+  that they do what they say and interrupt nobody.
+- **The rest of the rehearsal.** It also refuses a step that can't be done or that interrupts anyone's
+  service, and a repair that doesn't serve or put out what it says. Tests cover those refusals. They
+  also cover that it carries out every step, that it's given the right limit and each splitter's right
+  enclosure, and that every plan passes it.
+- **Large buildings.** Scripts run the built program on towers of up to 4,608 apartments. Drawing the
+  largest takes about a second, and planning a repair for each of its apartments takes about five.
 
-Which repairs a plan chooses, what they take, who's named after "gives up a broken path" and "Too little
-light", and the printed words are only tested. In small generated buildings, the whole plan is compared
-with that of a model which tries every path. In larger ones, the model follows the printed steps, to see
-that each can be done, and that none darkens an apartment's path that was lit when its repair began. It
-also sees that each repair serves just whom it says, and gives nobody a new path that's over the limit,
-and that the warnings name just the right splitters and apartments. Both are done for all the
-apartments and for some of them, in buildings where most are waiting on breaks, and where splitters feed
-one another. Leaving `--only` out is planned as naming them all, and examples compare the two.
+A few things are checked on every run instead, such as that a splice's two ends are in one place. A
+failure there would be a bug, and stops the program with a panic.
 
-Other tests try 289 spellings of apartments' names, to see which match, and joiners anywhere in a name,
-to see that they change only its spelling. They also put generated leftovers in the output folder, to
-see which are named and that none is changed.
-
-Examples cover reading the listing and its mistakes, putting cables that bring light in on the left,
-and saving the files, but never over the listing. A script draws a tower of 4,608 apartments, which
-takes about a second, and plans a repair for every one, which takes about four. Another plans for 500,
-half of them beyond repair, in under two, and for 500 whose repairs each put out a splitter, in about
-three.
-No test renders a sheet, so the widths of words assume a monospaced font.
-The printed report has no direction marks, so a terminal may reorder a path with Hebrew or Arabic names.
-
-## What's checked as it runs
-
-That a splice's two ends are in one place, that a fiber is followed from a place where its cable
-ends, and that each lookup finds something. A failure would be a bug, and stops with a panic.
-
-Each plan is carried out on a copy of the network before it's printed, and a panic stops it unless:
-
-- Each cut is of a splice that's there, and each splice is of two free ends.
-- No cut touches a path of an apartment that was served at the start, or that an earlier repair says
-  it serves.
-- The apartments that a repair lists are unserved before it and served after it, and nobody else is
-  newly served at the end.
-- The splitters that a repair says go dark are lit before it and dark after it, and no other that was
-  lit at the start is dark at the end.
-- No path that's new at the end is split more than the limit, counting breaks as mended.
-- Each repair serves a named apartment. Without `--only`, they all count as named.
-- Each apartment that would be served once every break was mended still would be.
+No test renders a sheet, so the widths of words assume a monospaced font. The printed report has no
+direction marks, so a terminal may reorder a path with Hebrew or Arabic names.

@@ -3,6 +3,8 @@
 import server/scenarios { CommandResult, run_command, write_file }
 
 pub const example: [u8] = embed "../examples/linden-court.txt"
+const mill_lane: [u8] = embed "../examples/mill-lane.txt"
+const readme: [u8] = embed "../README.md"
 
 pub fn with_tool(scene: fn()) { scenarios.run(main, autostart: false, scene) }
 
@@ -10,6 +12,15 @@ pub fn with_tool(scene: fn()) { scenarios.run(main, autostart: false, scene) }
 pub fn run_on(lines: Str, options: Str = "") -> CommandResult {
   write_file("listing.txt", lines.replace(";", "\n"))
   run_command("listing.txt --out sheets {options}".trim())
+}
+
+test "README.md shows the whole of its example, and all that's printed for it" with scenarios {
+  with_tool(() => {
+    result = run_on(mill_lane.utf8_lossy(), each("", "--plan"))
+    expect result.exit_code == 0 and result.stderr == ""
+    expect readme.contains("```\n{mill_lane.utf8_lossy()}```\n")
+    expect readme.contains("```\n{result.stdout}```\n")
+  })
 }
 
 test "traces the example's apartments" with scenarios {
